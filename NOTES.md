@@ -1,0 +1,17 @@
+# Notes
+
+## Open questions
+- SPEC.md gives no frame format and no survey format, so both are made up here. If real nodes
+  already speak a format, legacy/ and src/frame.stet have to change to match it.
+- "Single points of failure" is read as both kinds: one rooftop node, or one radio link. Each counts
+  the same, however many homes are behind it. Should a larger village count for more?
+
+## Rules that must always hold
+1. A frame is never larger than the byte limit that I gave.
+2. The map never shows a link that isn't in the survey, and never alters one.
+3. Two nodes that can reach each other in the survey can reach each other in the map. If no frame
+   that small can show this, nothing is written, and that's the only time a limit is refused.
+4. When every link fits, the frame is byte for byte what the old writer makes.
+5. No frame is written unless the old decoder reads it back as the links that were chosen.
+6. No room goes to a spare link while a link that would bypass a single point of failure is left out.
+7. Every link that's left out is listed, with a reason that's true.
