@@ -1,0 +1,65 @@
+const two_nodes = "node 1 Gurb\nnode 2 Vic\n"
+
+test "comments, blank lines, tabs, CR LF and a byte-order mark are allowed" {
+  survey = parse(
+    "\u{feff}# Osona\r\n\r\nnode 0  Santa\tEugènia\r\nnode 65535 Vic # new\n link 65535 0 100#ok"
+  )
+
+  expect survey.links == [Link { a: 65_535, b: 0, quality: 100 }]
+  expect survey.name(0) == "Santa Eugènia" and survey.name(65_535) == "Vic"
+}
+
+expect parse("").links.is_empty()
+
+table Mistake   | line: Str                       | problem: Problem {
+  keyword       | "road 1 2 50"                   | :unknown_form
+  no_name       | "node 3"                        | :unknown_form
+  no_quality    | "link 1 2"                      | :unknown_form
+  extra_word    | "link 1 2 50 60"                | :unknown_form
+  large_node    | "node 65536 Tona"               | :bad_node
+  huge_node     | "link 1 99999999999999999999 5" | :bad_node
+  negative_node | "node -1 Tona"                  | :bad_node
+  dead_link     | "link 1 2 0"                    | :bad_quality
+  over_100      | "link 1 2 101"                  | :bad_quality
+  over_a_byte   | "link 1 2 306"                  | :bad_quality
+  fraction      | "link 1 2 9.5"                  | :bad_quality
+  same_node     | "node 02 Tona"                  | :repeated_node
+  unknown_start | "link 3 1 50"                   | :unknown_node
+  unknown_end   | "link 1 3 50"                   | :unknown_node
+  to_itself     | "link 1 1 50"                   | :self_link
+  escape        | "node 3 \x1b[2J"                | :not_text
+  lone_cr       | "# old Mac\rlink 1 2 50"        | :not_text
+}
+
+test "each mistake is refused with its line" {
+  mistake = each(Mistake.all)
+  _ = parse(two_nodes + mistake.line) catch e {
+    expect e == BadLine { number: 3, problem: mistake.problem }
+    return
+  }
+
+  expect false
+}
+
+test "a link can't be listed twice, in either direction" {
+  expect parse(two_nodes + "link 1 2 50\n" + each("link 1 2 60", "link 2 1 50")) fails BadLine {
+    number: 4,
+    problem: :repeated_link,
+  }
+}
+
+expect parse(concat(["node 1 Eug", [0xe8], "nia"])) fails BadLine { number: 1, problem: :not_text }
+
+test "a link reads back as it was written" (link: Link) {
+  text = "node {link.a} A\nnode {link.b} B\nlink {link.a} {link.b} {link.quality}\n"
+  expect parse(text).links == [link]
+}
+
+test "a damaged survey is read or refused, and never panics" (position: u8, byte: u8) {
+  var text = concat([two_nodes, "link 1 2 50 # ok\n"])
+  text[Int(position) % text.size] = byte
+  survey = parse(text) catch _ { return }
+  for link in survey.links {
+    expect survey.name(link.a) != "" and survey.name(link.b) != ""
+  }
+}
