@@ -5,3 +5,26 @@ pub type Quality = u8 where 1 <= it <= 100
 
 // A radio link between the nodes with these two numbers. It works in both directions.
 pub data Link { a: u16, b: u16, quality: Quality } where a != b
+
+// No link leads out of the group.
+pub spec fn is_cut_off(group: Set<u16>, links: [Link]) -> Bool {
+  every link in links { group.has(link.a) == group.has(link.b) }
+}
+
+// Nodes that can reach each other in the survey can in the map too. If two couldn't, all that one
+// of them reaches in the map would be a group that's cut off there, but not in the survey.
+pub spec fn keeps_connected(map: [Link], survey: [Link]) -> Bool {
+  every group: Set<u16> {
+    if is_cut_off(group, map) { is_cut_off(group, survey) }
+  }
+}
+
+// The links' positions, with the best quality first. Ties stay in order.
+pub fn best_first(links: [Link]) -> List<Int> {
+  claim every at in result { 0 <= at < links.size }
+  claim every at in 0..links.size { result.has(at) }
+
+  var order = List.filled_by(links.size, at => at)
+  order.sort_by(at => -Int(links[at].quality))
+  order
+}

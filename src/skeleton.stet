@@ -1,0 +1,41 @@
+// The skeleton is the fewest links that connect all that the survey does, and among such sets, the
+// one with the best total quality. This is Kruskal's algorithm.
+import graph { UnionFind }
+import ./network { Link, best_first }
+
+// Returns a flag for each link, which is set if it's in the skeleton.
+pub fn find(links: [Link]) -> List<Bool> {
+  claim result.size == links.size
+  claim every group: Set<u16> {
+    if no_flagged_link_leaves(group, links, result) { network.is_cut_off(group, links) }
+  }
+
+  var is_chosen = List.filled(links.size, false), parts = UnionFind.new()
+  order = best_first(links)
+  for done, at in order {
+    invariant is_chosen.size == links.size
+    invariant every i in 0..done {
+      parts.smallest_in_set(links[order[i]].a) == parts.smallest_in_set(links[order[i]].b)
+    }
+
+    invariant every group: Set<u16> {
+      if no_flagged_link_leaves(group, links, is_chosen) { splits_no_part(group, parts) }
+    }
+
+    if parts.union(links[at].a, links[at].b) { is_chosen[at] = true }
+  }
+
+  is_chosen
+}
+
+pub spec fn no_flagged_link_leaves(group: Set<u16>, links: [Link], flags: [Bool]) -> Bool {
+  flags.size == links.size and every at, link in links {
+    if flags[at] { group.has(link.a) == group.has(link.b) }
+  }
+}
+
+spec fn splits_no_part(group: Set<u16>, parts: UnionFind) -> Bool {
+  every a: u16, b: u16 {
+    if parts.smallest_in_set(a) == parts.smallest_in_set(b) { group.has(a) == group.has(b) }
+  }
+}

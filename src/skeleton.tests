@@ -1,0 +1,33 @@
+import ./model
+
+expect find([]).is_empty()
+
+test "a loop loses its worst link" {
+  links = [
+    Link { a: 1, b: 2, quality: 10 },
+    Link { a: 2, b: 3, quality: 90 },
+    Link { a: 3, b: 1, quality: 80 },
+  ]
+
+  expect find(links) == [false, true, true]
+}
+
+test "a tie goes to the earlier link, and each island gets a skeleton" {
+  expect find(model.links_between([(1, 2), (2, 3), (3, 1), (0, 65_535)]))
+    == [true, true, false, true]
+}
+
+fn size_then_weakness(links: [Link]) -> (Int, Int) {
+  (links.size, -links.sum(link => Int(link.quality)))
+}
+
+test "no connecting map is smaller, or as small and better" (seed: u64) {
+  links = model.random_links(seed, 6, 8)
+  var chosen = List<Link>()
+  for at, is_chosen in find(links) {
+    if is_chosen { chosen.push(links[at]) }
+  }
+
+  expect model.connects(chosen, links)
+  expect size_then_weakness(chosen) == model.connecting_maps(links).map(size_then_weakness).min()
+}
