@@ -1,0 +1,80 @@
+// Chooses which of the survey's links go in the map.
+import ./frame
+import ./network { Link, best_first }
+import ./skeleton
+
+// Both lists are in the survey's order, which is how the old writer lists links.
+pub data Plan { map: List<Link>, omitted: List<Link>, skeleton_size: Size }
+
+// The limit has no room for the skeleton.
+pub data TooSmall { skeleton_size: Size }
+
+pub fn choose(survey: [Link], limit: u16) -> Plan {
+  claim if succeeds { frame.size_for(result.map.size) <= limit }
+  claim if succeeds {
+    every link in result.map { survey.has(link) }
+  }
+
+  claim if succeeds { network.keeps_connected(result.map, survey) }
+  claim if frame.size_for(survey.size) <= limit { succeeds and result.map == survey }
+
+  // No link goes unaccounted for, and none is left out while there's room for it.
+  claim if succeeds {
+    every link in survey { result.map.has(link) or result.omitted.has(link) }
+  }
+
+  claim if succeeds {
+    result.omitted.is_empty() or frame.size_for(result.map.size + 1) > limit
+  }
+
+  var is_kept = skeleton.find(survey)
+  skeleton_size = is_kept.count(flag => flag)
+  room = frame.capacity(limit) else fail TooSmall { skeleton_size }
+  if skeleton_size > room { fail TooSmall { skeleton_size } }
+
+  keep_first(edit is_kept, best_first(survey), room)
+  Plan {
+    map: flagged(survey, is_kept, true),
+    omitted: flagged(survey, is_kept, false),
+    skeleton_size,
+  }
+}
+
+// Keeps the links at these positions in turn, until `room` links are kept in all.
+fn keep_first(edit is_kept: [Bool], wanted: [Int], room: Size) {
+  proved require is_kept.count(flag => flag) <= room
+  proved require every at in wanted { 0 <= at < is_kept.size }
+  claim is_kept.count(flag => flag) <= room
+  claim every at, was_kept in old is_kept {
+    if was_kept { is_kept[at] }
+  }
+
+  claim is_kept.count(flag => flag) == room or every at in wanted { is_kept[at] }
+
+  var kept = is_kept.count(flag => flag)
+  for at in wanted {
+    if kept < room and not is_kept[at] {
+      is_kept[at] = true
+      kept += 1
+    }
+  }
+}
+
+// The links whose flag is `wanted`.
+fn flagged(links: [Link], flags: [Bool], wanted: Bool) -> List<Link> {
+  require flags.size == links.size
+  claim result.size == flags.count(flag => flag == wanted)
+  claim every link in result { links.has(link) }
+  claim every at, link in links {
+    if flags[at] == wanted { result.has(link) }
+  }
+
+  claim if every flag in flags { flag == wanted } { result == links }
+
+  var found = List<Link>()
+  for at, link in links {
+    if flags[at] == wanted { found.push(link) }
+  }
+
+  found
+}
