@@ -2,6 +2,7 @@
 // networks to try it on.
 import random
 import ./network { Link }
+import ./weak_points { WeakPoint }
 
 // Links with the given ends, all of one quality.
 pub fn links_between(ends: [(u16, u16)]) -> List<Link> {
@@ -41,4 +42,37 @@ pub fn connecting_maps(links: [Link]) -> List<List<Link>> {
   var maps: List<List<Link>> = [[]]
   for link in links { maps.append(maps.map(map => map + [link])) }
   maps.filter(map => connects(map, links))
+}
+
+pub fn nodes_of(links: [Link]) -> List<u16> {
+  var nodes = Set<u16>()
+  for link in links { nodes.extend([link.a, link.b]) }
+  nodes.keys()
+}
+
+// Switches off each link and each other node in turn, and lists those that `from` needs to reach
+// `to`.
+pub fn needed_between(map: [Link], from: u16, to: u16) -> List<WeakPoint> {
+  var needed = List<WeakPoint>()
+  if not has_route(map, from, to) { return needed }
+  for broken in map {
+    if not has_route(map.filter(link => link != broken), from, to) { needed.push(:link(broken)) }
+  }
+
+  for dark in nodes_of(map) {
+    working = map.filter(link => link.a != dark and link.b != dark)
+    if dark != from and dark != to and not has_route(working, from, to) { needed.push(:node(dark)) }
+  }
+
+  needed
+}
+
+pub fn weak_point_count(map: [Link]) -> Int {
+  var found = Set<WeakPoint>()
+  nodes = nodes_of(map)
+  for at, from in nodes {
+    for to in nodes[..at] { found.extend(needed_between(map, from, to)) }
+  }
+
+  found.size
 }
