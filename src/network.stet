@@ -28,3 +28,22 @@ pub fn best_first(links: [Link]) -> List<Int> {
   order.sort_by(at => -Int(links[at].quality))
   order
 }
+
+// The links whose flag is `wanted`.
+pub fn flagged(links: [Link], flags: [Bool], wanted: Bool) -> List<Link> {
+  require flags.size == links.size
+  claim result.size == flags.count(flag => flag == wanted)
+  claim every link in result { links.has(link) }
+  claim every at, link in links {
+    if flags[at] == wanted { result.has(link) }
+  }
+
+  claim if every flag in flags { flag == wanted } { result == links }
+
+  var found = List<Link>()
+  for at, link in links {
+    if flags[at] == wanted { found.push(link) }
+  }
+
+  found
+}

@@ -1,10 +1,12 @@
-// Chooses which of the survey's links go in the map.
+// Chooses which of the survey's links go in the map: first the skeleton, then links that bypass its
+// weak points, and then the best of the rest, as spares.
+import ./bypasses
 import ./frame
-import ./network { Link, best_first }
+import ./network { Link, best_first, flagged }
 import ./skeleton
 
 // Both lists are in the survey's order, which is how the old writer lists links.
-pub data Plan { map: List<Link>, omitted: List<Link>, skeleton_size: Size }
+pub data Plan { map: List<Link>, omitted: List<Link>, skeleton_size: Size, bypass_count: Size }
 
 // The limit has no room for the skeleton.
 pub data TooSmall { skeleton_size: Size }
@@ -32,11 +34,13 @@ pub fn choose(survey: [Link], limit: u16) -> Plan {
   room = frame.capacity(limit) else fail TooSmall { skeleton_size }
   if skeleton_size > room { fail TooSmall { skeleton_size } }
 
-  keep_first(edit is_kept, best_first(survey), room)
+  backups = bypasses.pick(survey, is_kept, room - skeleton_size)
+  keep_first(edit is_kept, backups + best_first(survey), room)
   Plan {
     map: flagged(survey, is_kept, true),
     omitted: flagged(survey, is_kept, false),
     skeleton_size,
+    bypass_count: backups.size,
   }
 }
 
@@ -58,23 +62,4 @@ fn keep_first(edit is_kept: [Bool], wanted: [Int], room: Size) {
       kept += 1
     }
   }
-}
-
-// The links whose flag is `wanted`.
-fn flagged(links: [Link], flags: [Bool], wanted: Bool) -> List<Link> {
-  require flags.size == links.size
-  claim result.size == flags.count(flag => flag == wanted)
-  claim every link in result { links.has(link) }
-  claim every at, link in links {
-    if flags[at] == wanted { result.has(link) }
-  }
-
-  claim if every flag in flags { flag == wanted } { result == links }
-
-  var found = List<Link>()
-  for at, link in links {
-    if flags[at] == wanted { found.push(link) }
-  }
-
-  found
 }

@@ -34,3 +34,24 @@ test "when everything fits, the bytes are the old writer's" (seed: u64, slack: u
   limit = limit_for(survey.size) + slack
   expect frame.encode(choose(survey, limit).map) == Legacy.encode(survey, limit)
 }
+
+test "no room goes to a spare link while a bypass is left out" (seed: u64, extra: u8) {
+  survey = model.random_links(seed, 8, 18)
+  skeleton_size = choose(survey, 65_535).skeleton_size
+  plan = choose(survey, limit_for(skeleton_size + extra % 8))
+  spare_count = plan.map.size - plan.skeleton_size - plan.bypass_count
+  expect spare_count >= 0
+  if spare_count > 0 {
+    expect plan.omitted.all(link => model.needed_between(plan.map, link.a, link.b).is_empty())
+  }
+}
+
+test "a bypass comes before a better link, and the best of the rest is the spare" {
+  path = [(1, 2), (2, 3), (3, 4)].map(((a, b)) => Link { a: u16(a), b: u16(b), quality: 100 })
+  fair = Link { a: 1, b: 3, quality: 60 }
+  good = Link { a: 2, b: 4, quality: 70 }
+  bypass = Link { a: 1, b: 4, quality: 5 }
+  survey = path + [fair, good, bypass]
+  expect choose(survey, limit_for(4)).omitted == [fair, good]
+  expect choose(survey, limit_for(5)).omitted == [fair]
+}
