@@ -7,6 +7,7 @@ import ./frame
 import ./legacy { Legacy }
 import ./network { Link }
 import ./plan
+import ./report
 import ./survey { Survey }
 
 // Fits a map of a mesh network into one small frame.
@@ -119,7 +120,11 @@ fn run_write(survey_path: Path, limit: u16, out: Path) {
   }
 
   chosen = write_map(surveyed.links, limit, out)
-  print("Kept {chosen.map.size} of {surveyed.links.size} links.\n")
+  old_map = Legacy.decode(old_frame(surveyed.links, limit)) catch damage {
+    panic("the old decoder refused the old writer's frame: {damage.message}")
+  }
+
+  print(report.describe(surveyed, chosen, old_map))
 }
 
 fn run_read(path: Path) {

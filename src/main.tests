@@ -20,6 +20,20 @@ const town_links = [
   Link { a: 3, b: 4, quality: 60 },
 ]
 
+const town_report = """
+  Wrote 22 bytes: 3 skeleton links, 0 bypasses and 0 spares.
+
+               links  separate parts  single points of failure
+  Survey           4               1                         2
+  This map         3               1                         5
+  Old writer       3               2                         0
+
+  The frame is full, which leaves out 1 link:
+  2-3, Escola to Molí, quality 40
+    No room: it would bypass link 1-2, node 1 (Campanar), link 3-1.
+
+  """
+
 fn with_tool(scene: fn()) {
   scenarios.run(main, autostart: false, files: [("town", town), ("earlier", "a frame")], scene)
 }
@@ -30,7 +44,7 @@ fn failed(exit_code: Int, message: Str) -> CommandResult {
 
 test "a frame is written, and the old decoder reads it" with scenarios {
   with_tool(() => {
-    expect run_command("write town --limit 26 --out map").exit_code == 0
+    expect run_command("write town --limit 26 --out map") == CommandResult { stdout: town_report }
     expect read_file_bytes("map")?.size == 22
     expect run_command("read map")
       == CommandResult { stdout: "link 1 2 90\nlink 3 1 80\nlink 3 4 60\n" }

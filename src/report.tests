@@ -1,0 +1,79 @@
+import ./model
+
+// A street of four roofs with three longer links over it, and a roof that has no link.
+const street = """
+  node 1 Campanar
+  node 2 Escola
+  node 3 Molí
+  node 4 Mas
+  node 5 Ermita
+  link 1 2 90
+  link 2 3 90
+  link 1 3 60
+  link 3 4 90
+  link 2 4 50
+  link 4 1 10
+  """
+
+fn report_for(text: Str, room: Int) -> Text {
+  surveyed = survey.parse(text)
+  chosen = plan.choose(surveyed.links, u16(7 + 5 * room))
+  describe(surveyed, chosen, surveyed.links.first_items(room))
+}
+
+test "with room for just the skeleton, each omission names what it would have bypassed" {
+  expect report_for(street, 3) == """
+    Wrote 22 bytes: 3 skeleton links, 0 bypasses and 0 spares.
+
+                 links  separate parts  single points of failure
+    Survey           6               2                         0
+    This map         3               2                         5
+    Old writer       3               3                         0
+
+    The frame is full, which leaves out 3 links:
+    1-3, Campanar to Molí, quality 60
+      No room: it would bypass link 1-2, node 2 (Escola), link 2-3.
+    2-4, Escola to Mas, quality 50
+      No room: it would bypass link 2-3, node 3 (Molí), link 3-4.
+    4-1, Mas to Campanar, quality 10
+      No room: it would bypass link 3-4, node 3 (Molí), link 2-3 and 2 more.
+
+    """
+}
+
+test "once the loop is closed, what's left out is spare" {
+  expect report_for(street, 5) == """
+    Wrote 32 bytes: 3 skeleton links, 1 bypass and 1 spare.
+
+                 links  separate parts  single points of failure
+    Survey           6               2                         0
+    This map         5               2                         0
+    Old writer       5               2                         0
+
+    The frame is full, which leaves out 1 link:
+    2-4, Escola to Mas, quality 50
+      Spare: no single failure separates its ends in this map.
+
+    """
+}
+
+expect report_for(each(street, ""), 6).ends_with("\n\nNothing was left out.\n")
+
+test "every omitted link is listed, with a reason that's true" (seed: u64, extra: u8) {
+  links = model.random_links(seed, 8, 16)
+  var text = ""
+  for node in 0..8 { text.add("node {node} Roof\n") }
+  for link in links { text.add("link {link.a} {link.b} {link.quality}\n") }
+
+  room = 7 + Int(extra) % 4
+  map = plan.choose(links, u16(7 + 5 * room)).map
+  omitted = links.filter(link => not map.has(link))
+  lines = report_for(text, room).lines().split_off(8)
+  expect lines.size == 2 * omitted.size
+  for at, link in omitted {
+    expect lines[2 * at] == "{link.a}-{link.b}, Roof to Roof, quality {link.quality}"
+    needed = model.needed_between(map, link.a, link.b)
+    expect lines[2 * at + 1].starts_with(if needed.is_empty() { "  Spare" } else { "  No room" })
+    expect lines[2 * at + 1].ends_with(" and {needed.size - 3} more.") == (needed.size > 3)
+  }
+}
