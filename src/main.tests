@@ -96,3 +96,17 @@ test "two runs at once act as if one ran after the other" with scenarios {
     )
   })
 }
+
+const osona: [u8] = embed "../examples/osona.survey"
+
+test "in Osona, 97 bytes leave no weak point, where the old writer cuts off villages"
+    with scenarios {
+  with_tool(() => {
+    write_file("osona", osona)
+    expect run_command("write osona -l 97 -o map").stdout.lines()[3..6] == [
+      "Survey          23               1                         0",
+      "This map        18               1                         0",
+      "Old writer      18               3                         6",
+    ]
+  })
+}
