@@ -3,7 +3,6 @@
 // A block is a part of the map that no single node's failure can split. Blocks meet at the nodes
 // that are weak points, and a block of just one link is a weak point itself. A new link makes a
 // loop, which merges all the blocks between its ends.
-import arrays
 import graph { UnionFind }
 import ./network { Link }
 
@@ -33,11 +32,11 @@ pub fn WeakPoints.of(map: [Link]) -> WeakPoints {
 
   var found = WeakPoints {}, next = 0
   for start, _ in links_at {
-    found.place(start, none)
+    found.visit(start, none)
     while next < found.places.size {
       node = found.places[next].node
       for link in links_at.get(node) else panic("a placed node has links") {
-        found.place(if link.a == node { link.b } else { link.a }, Uplink { parent: next, link })
+        found.visit(if link.a == node { link.b } else { link.a }, Uplink { parent: next, link })
       }
 
       next += 1
@@ -52,10 +51,14 @@ pub fn WeakPoints.of(map: [Link]) -> WeakPoints {
   found
 }
 
-fn WeakPoints.place(edit self, node: u16, uplink: Uplink?) {
+fn WeakPoints.visit(edit self, node: u16, uplink: Uplink?) {
   if @place_of.has(node) { return }
   @place_of[node] = @places.size
   @places.push(Place { node, uplink })
+}
+
+fn WeakPoints.place_of_node(self, node: u16) -> Size {
+  @place_of.get(node) else panic("the link's ends aren't in the map")
 }
 
 fn WeakPoints.uplink(self, place: Size) -> edit Uplink {
@@ -68,10 +71,7 @@ type Route { blocks: List<Size> = [], weak_points: List<WeakPoint> = [] }
 
 // Climbs from both of the link's ends, a block at a time, until they meet.
 fn WeakPoints.route_between(edit self, link: Link) -> Route {
-  var ends = arrays.map([link.a, link.b], node => {
-    @place_of.get(node) else panic("the link's ends aren't in the map")
-  })
-
+  var ends = [@place_of_node(link.a), @place_of_node(link.b)]
   var halves = [Route {}, Route {}]
   while ends[0] != ends[1] {
     blocks = [@blocks.find(ends[0]), @blocks.find(ends[1])]
