@@ -11,6 +11,11 @@ test "two loops that share a node have no weak link, but that node is weak" {
   expect weak.count() == 0 and weak.bypassed_by(link(2, 4)).is_empty()
 }
 
+test "a hub is one weak point, however many links it has" {
+  spokes = each(2..7)
+  expect WeakPoints.of(List.filled_by(spokes, at => link(0, u16(at + 1)))).count() == spokes + 1
+}
+
 test "weak points are listed in order along the route" {
   var weak = WeakPoints.of([link(2, 3), link(1, 2), link(3, 4)])
   expect weak.bypassed_by(link(1, 4))
@@ -32,6 +37,8 @@ test "it agrees with switching off each node and link in turn" (seed: u64, given
       map.push(next)
       weak = WeakPoints.of(map)
     }
+
+    expect weak.count() == model.weak_point_count(map)
   }
 
   expect weak.count() == model.weak_point_count(map)
