@@ -1,4 +1,7 @@
 // These tests run the real main on a simulated machine.
+import sim
+import system { FakeDisk }
+import tasks
 import server/scenarios { CommandResult, read_file_bytes, run_command, write_file }
 
 // A triangle, and a farm that the old writer would drop first.
@@ -95,6 +98,19 @@ test "two runs at once act as if one ran after the other" with scenarios {
       each("write town -l 27 -o map", "read map"),
     )
   })
+}
+
+test "nothing is written if the old code disagrees"
+    with Fs, Disk, FileInfo, FileControl = FakeDisk.new() {
+  if each(true, false) {
+    Legacy.decode.answer_next(copy town_links[..3])
+  } else {
+    Legacy.encode.answer_next([0])
+  }
+
+  sim.allow_panics(1)
+  expect tasks.isolated(() => write_map(town_links, 27, "map")) fails tasks.StopReport { .. }
+  expect Fs.files.is_empty()
 }
 
 const osona: [u8] = embed "../examples/osona.survey"
