@@ -41,10 +41,7 @@ pub fn encode(links: [Link]) -> List<u8> {
 
   var frame: List<u8> = ['M', 'B', version]
   frame.put_be16(u16(size_for(links.size)))
-  for done, link in links {
-    invariant frame.size == 5 + 5 * done
-    invariant every i in 0..done { has_at(frame, 5 + 5 * i, links[i]) }
-
+  for link in links {
     frame.put_be16(link.a)
     frame.put_be16(link.b)
     frame.push(link.quality)

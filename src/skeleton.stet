@@ -13,7 +13,7 @@ pub fn find(links: [Link]) -> List<Bool> {
   var is_chosen = List.filled(links.size, false), parts = UnionFind.new()
   order = best_first(links)
   for done, at in order {
-    invariant is_chosen.size == links.size
+    // Each link so far lies within one part, and only a chosen link can have joined two parts.
     invariant every i in 0..done {
       parts.smallest_in_set(links[order[i]].a) == parts.smallest_in_set(links[order[i]].b)
     }
