@@ -55,8 +55,11 @@ fn Survey.add_line(edit self, line: [u8], edit pairs: Set<(u16, u16)>) {
 
 // Control characters are refused, since names get printed, and a lone CR would hide later lines.
 fn words_of(line: [u8]) -> List<Str> {
-  text = line.trim().utf8() else fail Problem.not_text
-  if text.chars.any(char => char != '\t' and char.is_unsafe_to_print()) { fail Problem.not_text }
+  text = line.utf8() else fail Problem.not_text
+  if text.trim_end_chars("\r").chars.any(char => char != '\t' and char.is_unsafe_to_print()) {
+    fail Problem.not_text
+  }
+
   text.cut('#').0.words().list()
 }
 

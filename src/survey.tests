@@ -28,6 +28,8 @@ table Mistake   | line: Str                       | problem: Problem {
   unknown_end   | "link 1 3 50"                   | :unknown_node
   to_itself     | "link 1 1 50"                   | :self_link
   escape        | "node 3 \x1b[2J"                | :not_text
+  leading_cr    | "\rnode 3 Tona"                 | :not_text
+  form_feed     | "node 3 Tona\x0c"               | :not_text
   lone_cr       | "# old Mac\rlink 1 2 50"        | :not_text
 }
 
