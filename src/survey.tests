@@ -1,3 +1,6 @@
+import random
+import ./model
+
 const two_nodes = "node 1 Gurb\nnode 2 Vic\n"
 
 test "comments, blank lines, tabs, CR LF and a byte-order mark are allowed" {
@@ -64,4 +67,66 @@ test "a damaged survey is read or refused, and never panics" (position: u8, byte
   for link in survey.links {
     expect survey.name(link.a) != "" and survey.name(link.b) != ""
   }
+}
+
+fn one_of(edit rng: random.Rng, choices: [Str]) -> Text { copy choices[rng.below(choices.size)] }
+
+// Lays the words out as one line, in any of the ways that the format allows.
+fn line_of(edit rng: random.Rng, words: [Text]) -> Text {
+  var line = one_of(edit rng, ["", "", " ", "\t"])
+  line.add(words.join(one_of(edit rng, [" ", " ", "\t", "  "])))
+  line.add(one_of(edit rng, ["", "", " ", "#", " # link 1 2 3", "#node 7 Tona"]))
+  line + one_of(edit rng, ["\n", "\r\n"])
+}
+
+// A survey's lines, with each node listed just above its first link.
+fn lines_for(edit rng: random.Rng, links: [Link]) -> List<Text> {
+  var lines = List<Text>(), listed = Set<u16>()
+  for link in links {
+    for node in [link.a, link.b] {
+      if listed.add(node) {
+        lines.push(line_of(edit rng, ["node", "{node}", "Molí", "{node}"]))
+      }
+    }
+
+    if rng.below(4) == 0 { lines.push(line_of(edit rng, [])) }
+    numbers = [Int(link.a), link.b, link.quality].map(number => number.zero_pad(rng.below(7)))
+    lines.push(line_of(edit rng, ["link", numbers[0], numbers[1], numbers[2]]))
+  }
+
+  lines
+}
+
+// Links among 12 nodes, whose numbers are spread over the whole range.
+fn scattered_links(seed: u64, first: u16) -> List<Link> {
+  var rng = random.new(seed)
+  model.random_links(seed, 12, 40).map(link => Link {
+    a: first +% link.a *% 5957,
+    b: first +% link.b *% 5957,
+    quality: u8(1 + rng.below(100)),
+  })
+}
+
+test "a whole survey reads back as it was written" (seed: u64, first: u16) {
+  var rng = random.new(seed)
+  links = scattered_links(seed, first)
+  text = each("", "\u{feff}") + lines_for(edit rng, links).join("")
+  survey = parse(each(text[..], text.trim_end()))
+  nodes = model.nodes_of(links)
+  expect survey.links == links and survey.node_count() == nodes.size
+  expect nodes.all(node => survey.name(node) == "Molí {node}")
+}
+
+test "a pair is refused however far above it was first listed" (seed: u64, first: u16) {
+  var rng = random.new(seed)
+  links = scattered_links(seed, first)
+  again = rng.choice(links) else return
+  lines = lines_for(edit rng, links)
+  ends = each("{again.a} {again.b}", "{again.b} {again.a}")
+  _ = parse(lines.join("") + "link {ends} 50") catch e {
+    expect e == BadLine { number: lines.size + 1, problem: :repeated_link }
+    return
+  }
+
+  expect false
 }
