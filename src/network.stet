@@ -6,6 +6,17 @@ pub type Quality = u8 where 1 <= it <= 100
 // A radio link between the nodes with these two numbers. It works in both directions.
 pub data Link { a: u16, b: u16, quality: Quality } where a != b
 
+pub spec fn joins(link: Link, one: u16, other: u16) -> Bool {
+  (link.a == one and link.b == other) or (link.a == other and link.b == one)
+}
+
+// No two of the links join the same two nodes, in either direction.
+pub spec fn repeats_no_pair(links: [Link]) -> Bool {
+  every at, link in links {
+    every earlier in 0..at { not joins(links[earlier], link.a, link.b) }
+  }
+}
+
 // No link leads out of the group.
 pub spec fn is_cut_off(group: Set<u16>, links: [Link]) -> Bool {
   every link in links { group.has(link.a) == group.has(link.b) }

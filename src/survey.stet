@@ -5,8 +5,9 @@
 //     link 101 102 87  # The last number is the link's quality.
 import ./network { Link, Quality }
 
-// Every link's nodes have names, and no two links join the same pair.
 pub type Survey { pub readonly links: List<Link> = [], names: Map<u16, Text> = Map() }
+  claim network.repeats_no_pair(@links)
+  claim every link in @links { @names.has(link.a) and @names.has(link.b) }
 
 pub table Problem | message: Str {
   not_text        | "it isn't plain UTF-8 text"
@@ -21,18 +22,50 @@ pub table Problem | message: Str {
 
 pub data BadLine { number: Int, problem: Problem }
 
+// These are the links that the text gives: one for each line that isn't blank or a node, in order.
+pub spec fn lists(contents: [u8], links: [Link]) -> Bool {
+  are_listed((contents.strip_prefix("\u{feff}") else contents).parts('\n'), links)
+}
+
+spec fn are_listed(lines: [[u8]], links: [Link]) -> Bool {
+  line = lines.last() else return links.is_empty()
+  above = lines[..lines.size - 1]
+  words = line.cut('#').0.word_list()
+  if words.is_empty() or words[0] == "node" { return are_listed(above, links) }
+  links.last() is some(link) and spells(words, link) and are_listed(above, links[..links.size - 1])
+}
+
+spec fn spells(words: [[u8]], link: Link) -> Bool {
+  words.size == 4
+    and words[0] == "link"
+    and words[1].parse_digits(10) == Int(link.a)
+    and words[2].parse_digits(10) == Int(link.b)
+    and words[3].parse_digits(10) == Int(link.quality)
+}
+
 pub fn parse(contents: [u8]) -> Survey {
+  claim if succeeds { lists(contents, result.links) }
+
   var survey = Survey {}, pairs = Set<(u16, u16)>()
   text = contents.strip_prefix("\u{feff}") else contents
-  for index, line in text.split('\n').list() {
+  lines = text.split('\n').list()
+  for index, line in lines {
+    invariant are_listed(lines[..index], survey.links)
+    invariant has_pairs_of(pairs, survey.links)
+
     survey.add_line(line, edit pairs) catch problem { fail BadLine { number: index + 1, problem } }
   }
 
   survey
 }
 
-// `pairs` has the ends of each link so far, with the lower number first.
+spec fn has_pairs_of(pairs: Set<(u16, u16)>, links: [Link]) -> Bool {
+  every link in links { pairs.has((min(link.a, link.b), max(link.a, link.b))) }
+}
+
 fn Survey.add_line(edit self, line: [u8], edit pairs: Set<(u16, u16)>) {
+  proved require has_pairs_of(pairs, @links)
+
   words = words_of(line)
   match words {
     [] => {}
