@@ -11,7 +11,11 @@ const ccitt = crc.HighCrc.of(0x1021, 16)
 // A frame states its own size in 16 bits.
 pub const max_bytes = 65_535
 
-pub fn size_for(link_count: Size) -> Int { header_bytes + link_bytes * link_count + checksum_bytes }
+pub fn size_for(link_count: Size) -> Int {
+  claim result == 7 + 5 * link_count  // Other claims call this, so it's tied to beacon.h here.
+
+  header_bytes + link_bytes * link_count + checksum_bytes
+}
 
 // How many links fit in `limit` bytes, or none if not even an empty map does.
 pub fn capacity(limit: u16) -> Size? {

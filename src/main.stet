@@ -35,6 +35,19 @@ type Failure { trouble: Trouble, message: Text }
 claim never uses files except [files.read, io.save]
 claim never uses io.save except [write_map]
 
+// It's given the command line's limit and file, and the links in the text of the survey named
+// there.
+claim before write_map(links, limit, out) {
+  any cli.read<Command>(_, _, _, _, _) returned command {
+    command is :write(file, options)
+      and limit == options.limit
+      and out == options.out.path()
+      and any io.read(path, _) returned contents {
+        path == file.path() and survey.lists(contents, links)
+      }
+  }
+}
+
 fn read_file(path: Path) -> List<u8> {
   io.read(path) catch e { fail Failure { trouble: :bad_input, message: "{e}" } }
 }
@@ -54,7 +67,7 @@ fn read_survey(path: Path) -> Survey {
 
 // Saves the frame for this survey's links, once the old C code has agreed with it.
 fn write_map(links: [Link], limit: u16, out: Path) -> plan.Plan {
-  claim before io.save(_, bytes, _) { bytes.size <= limit }
+  claim before io.save(path, bytes, _) { path == out and bytes.size <= limit }
 
   claim before io.save(_, bytes, _) {
     any Legacy.decode(checked) returned map {
@@ -137,6 +150,11 @@ fn run_read(path: Path) {
 }
 
 fn main() -> u8 {
+  // `write` only reports success once the frame is saved.
+  claim after cli.read<Command>(_, _, _, _, _) returned :write(_, _) {
+    result != 0 or io.save returned _
+  }
+
   command = cli.read<Command>("meshmap") catch e { return cli.report(e) }
   {
     match command {
