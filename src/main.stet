@@ -87,6 +87,7 @@ fn write_map(links: [Link], limit: u16, out: Path) -> plan.Plan {
   }
 
   claim if succeeds { io.save returned _ }
+  claim io.save called or plan.no_connected_map_fits(links, limit)
 
   chosen = plan.choose(links, limit) catch e { fail refusal(e, limit) }
   bytes = frame.encode(chosen.map)
@@ -153,6 +154,13 @@ fn main() -> u8 {
   // `write` only reports success once the frame is saved.
   claim after cli.read<Command>(_, _, _, _, _) returned :write(_, _) {
     result != 0 or io.save returned _
+  }
+
+  // It only reports a refusal if the limit really is too small, and then it saves nothing.
+  claim after cli.read<Command>(_, _, _, _, _) returned :write(_, _) {
+    result != 1
+      or (io.save never called
+        and any write_map(links, limit, _) failed { plan.no_connected_map_fits(links, limit) })
   }
 
   command = cli.read<Command>("meshmap") catch e { return cli.report(e) }

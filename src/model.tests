@@ -24,6 +24,24 @@ pub fn random_links(seed: u64, node_count: Size, max_links: Size) -> List<Link> 
   links
 }
 
+// A survey that's built to have `part_count` parts, however large, so that no search is needed to
+// know them. Nodes are in the same part if their numbers leave the same remainder by that count.
+pub fn links_in_parts(seed: u64, node_count: Size, part_count: Size) -> List<Link> {
+  var rng = random.new(seed), links = List<Link>()
+  for node in part_count..node_count {
+    earlier = node / part_count
+    reach = 1 + rng.below(earlier)
+    for steps in Set.of(List.filled_by(1 + rng.below(3), _ => 1 + rng.below(reach))) {
+      other = node - steps * part_count
+      (a, b) = if rng.below(2) == 0 { (node, other) } else { (other, node) }
+      links.push(Link { a: u16(a), b: u16(b), quality: u8(1 + rng.below(100)) })
+    }
+  }
+
+  rng.shuffle(edit links)
+  links
+}
+
 pub fn has_route(links: [Link], from: u16, to: u16) -> Bool {
   var reached = Set.of([from])
   loop {

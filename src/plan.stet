@@ -11,6 +11,12 @@ pub data Plan { map: List<Link>, omitted: List<Link>, skeleton_size: Size, bypas
 // The limit has no room for the skeleton.
 pub data TooSmall { skeleton_size: Size }
 
+pub spec fn no_connected_map_fits(survey: [Link], limit: u16) -> Bool {
+  every map: List<Link> {
+    if network.keeps_connected(map, survey) { frame.size_for(map.size) > limit }
+  }
+}
+
 pub fn choose(survey: [Link], limit: u16) -> Plan {
   claim if succeeds { frame.size_for(result.map.size) <= limit }
   claim if succeeds {
@@ -19,6 +25,7 @@ pub fn choose(survey: [Link], limit: u16) -> Plan {
 
   claim if succeeds { network.keeps_connected(result.map, survey) }
   claim if frame.size_for(survey.size) <= limit { succeeds and result.map == survey }
+  claim if fails { no_connected_map_fits(survey, limit) }
 
   // No link goes unaccounted for, and none is left out while there's room for it.
   claim if succeeds {

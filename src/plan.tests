@@ -29,6 +29,14 @@ test "a limit is refused only if no connecting map fits" (seed: u64) {
   }
 }
 
+test "a large survey needs a link for each node but one in each part" (seed: u64, size: u8) {
+  parts = 1 + Int(seed % 5)
+  fewest = 2 * Int(size)
+  survey = model.links_in_parts(seed, fewest + parts, parts)
+  expect choose(survey, limit_for(fewest) - 1) fails TooSmall { .. }
+  expect choose(survey, limit_for(fewest)).map.size == fewest
+}
+
 test "when everything fits, the bytes are the old writer's" (seed: u64, slack: u8) {
   survey = model.random_links(seed, 9, 30)
   limit = limit_for(survey.size) + slack

@@ -1,5 +1,7 @@
 // The skeleton is the fewest links that connect all that the survey does, and among such sets, the
 // one with the best total quality. This is Kruskal's algorithm.
+part proofs/skeleton
+
 import graph { UnionFind }
 import ./network { Link, best_first }
 
@@ -10,7 +12,13 @@ pub fn find(links: [Link]) -> List<Bool> {
     if no_flagged_link_leaves(group, links, result) { network.is_cut_off(group, links) }
   }
 
+  // No map connects as much with fewer links, even if it may have links that these don't.
+  claim every map: List<Link> {
+    if network.keeps_connected(map, links) { result.count(flag => flag) <= map.size }
+  }
+
   var is_chosen = List.filled(links.size, false), parts = UnionFind.new()
+  spec var tree = List<Link>()
   order = best_first(links)
   for done, at in order {
     // Each link so far lies within one part, and only a chosen link can have joined two parts.
@@ -22,7 +30,22 @@ pub fn find(links: [Link]) -> List<Bool> {
       if no_flagged_link_leaves(group, links, is_chosen) { splits_no_part(group, parts) }
     }
 
-    if parts.union(links[at].a, links[at].b) { is_chosen[at] = true }
+    invariant every node: Int { parts.smallest_in_set(node) == part_of(tree, node) }
+    invariant part_count(tree) == node_count - tree.size
+    invariant is_chosen.count(flag => flag) <= tree.size
+    invariant every link in tree { links.has(link) }
+
+    if parts.union(links[at].a, links[at].b) {
+      is_chosen[at] = true
+      proof count_after_adding(tree, links[at])
+      spec tree += [links[at]]
+    }
+  }
+
+  prove every map: List<Link> {
+    if network.keeps_connected(map, links) { tree.size <= map.size }
+  } by {
+    no_smaller_map_connects(tree, map, links)
   }
 
   is_chosen
