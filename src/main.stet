@@ -67,6 +67,7 @@ fn read_survey(path: Path) -> Survey {
 
 // Saves the frame for this survey's links, once the old C code has agreed with it.
 fn write_map(links: [Link], limit: u16, out: Path) -> plan.Plan {
+  proved require network.repeats_no_pair(links)
   claim before io.save(path, bytes, _) { path == out and bytes.size <= limit }
 
   claim before io.save(_, bytes, _) {

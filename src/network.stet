@@ -51,6 +51,16 @@ pub fn flagged(links: [Link], flags: [Bool], wanted: Bool) -> List<Link> {
 
   claim if every flag in flags { flag == wanted } { result == links }
 
+  claim every other: List<Link> {
+    if every at, link in links { other.has(link) == flags[at] } {
+      result == links.filter(link => other.has(link) == wanted)
+    }
+  }
+
+  claim every link in result {
+    any at in 0..links.size { links[at] == link and flags[at] == wanted }
+  }
+
   var found = List<Link>()
   for at, link in links {
     if flags[at] == wanted { found.push(link) }

@@ -18,6 +18,7 @@ pub spec fn no_connected_map_fits(survey: [Link], limit: u16) -> Bool {
 }
 
 pub fn choose(survey: [Link], limit: u16) -> Plan {
+  proved require network.repeats_no_pair(survey)
   claim if succeeds { frame.size_for(result.map.size) <= limit }
   claim if succeeds {
     every link in result.map { survey.has(link) }
@@ -34,6 +35,12 @@ pub fn choose(survey: [Link], limit: u16) -> Plan {
 
   claim if succeeds {
     result.omitted.is_empty() or frame.size_for(result.map.size + 1) > limit
+  }
+
+  // Each link is in exactly one of the lists, once, and they hold nothing else.
+  claim if succeeds {
+    result.map == survey.filter(link => result.map.has(link))
+      and result.omitted == survey.filter(link => not result.map.has(link))
   }
 
   var is_kept = skeleton.find(survey)
