@@ -42,6 +42,21 @@ pub fn links_in_parts(seed: u64, node_count: Size, part_count: Size) -> List<Lin
   links
 }
 
+// A small survey that's either dense, or sparse with long routes and several parts.
+pub fn any_survey(seed: u64) -> List<Link> {
+  var rng = random.new(seed)
+  if rng.below(2) == 0 { return random_links(seed, 8, 16) }
+  links_in_parts(seed, 18, 1 + rng.below(2)).filter(_ => rng.below(4) > 0)
+}
+
+// The survey's text, in which node 7 is named "Roof 7".
+pub fn text_of(links: [Link]) -> Text {
+  var text = ""
+  for node in nodes_of(links) { text.add("node {node} Roof {node}\n") }
+  for link in links { text.add("link {link.a} {link.b} {link.quality}\n") }
+  text
+}
+
 pub fn has_route(links: [Link], from: u16, to: u16) -> Bool {
   var reached = Set.of([from])
   loop {
@@ -68,21 +83,34 @@ pub fn nodes_of(links: [Link]) -> List<u16> {
   nodes.keys()
 }
 
-// Switches off each link and each other node in turn, and lists those that `from` needs to reach
-// `to`.
+// The links and nodes along one route that repeats no node, apart from its two ends.
+fn walk(links: [Link], from: u16, to: u16) -> List<WeakPoint> {
+  onward = without_node(links, from)
+  for link in links {
+    if link.a != from and link.b != from { continue }
+    next = if link.a == from { link.b } else { link.a }
+    if next == to { return [:link(link)] }
+    if has_route(onward, next, to) { return [:link(link), :node(next)] + walk(onward, next, to) }
+  }
+
+  []
+}
+
+fn without_node(links: [Link], node: u16) -> List<Link> {
+  links.filter(link => link.a != node and link.b != node)
+}
+
+// Switches off each link and node along a route in turn, and lists those that `from` needs to reach
+// `to`. Every route passes them in the same order.
 pub fn needed_between(map: [Link], from: u16, to: u16) -> List<WeakPoint> {
-  var needed = List<WeakPoint>()
-  if not has_route(map, from, to) { return needed }
-  for broken in map {
-    if not has_route(map.filter(link => link != broken), from, to) { needed.push(:link(broken)) }
-  }
+  walk(map, from, to).filter(point => {
+    working = match point {
+      :link(broken) => map.filter(link => link != broken)
+      :node(dark) => without_node(map, dark)
+    }
 
-  for dark in nodes_of(map) {
-    working = map.filter(link => link.a != dark and link.b != dark)
-    if dark != from and dark != to and not has_route(working, from, to) { needed.push(:node(dark)) }
-  }
-
-  needed
+    not has_route(working, from, to)
+  })
 }
 
 pub fn weak_point_count(map: [Link]) -> Int {
@@ -93,4 +121,20 @@ pub fn weak_point_count(map: [Link]) -> Int {
   }
 
   found.size
+}
+
+// The two lines that the report should have for a link that isn't in the map.
+pub fn omission(map: [Link], link: Link) -> Text {
+  names = needed_between(map, link.a, link.b).map(point => match point {
+    :node(node) => "node {node} (Roof {node})"
+    :link(weak) => "link {weak.a}-{weak.b}"
+  })
+
+  reason = match names.size {
+    0 => "Spare: no single failure separates its ends in this map."
+    1..=3 => "No room: it would bypass {names.join(", ")}."
+    else => "No room: it would bypass {names[..3].join(", ")} and {names.size - 3} more."
+  }
+
+  "{link.a}-{link.b}, Roof {link.a} to Roof {link.b}, quality {link.quality}\n  {reason}\n"
 }

@@ -60,20 +60,9 @@ test "once the loop is closed, what's left out is spare" {
 expect report_for(each(street, ""), 6).ends_with("\n\nNothing was left out.\n")
 
 test "every omitted link is listed, with a reason that's true" (seed: u64, extra: u8) {
-  links = model.random_links(seed, 8, 16)
-  var text = ""
-  for node in 0..8 { text.add("node {node} Roof\n") }
-  for link in links { text.add("link {link.a} {link.b} {link.quality}\n") }
-
-  room = 7 + Int(extra) % 4
+  links = model.any_survey(seed)
+  room = skeleton.find(links).count(flag => flag) + Int(extra) % 5
   map = plan.choose(links, u16(7 + 5 * room)).map
-  omitted = links.filter(link => not map.has(link))
-  lines = report_for(text, room).lines().split_off(8)
-  expect lines.size == 2 * omitted.size
-  for at, link in omitted {
-    expect lines[2 * at] == "{link.a}-{link.b}, Roof to Roof, quality {link.quality}"
-    needed = model.needed_between(map, link.a, link.b)
-    expect lines[2 * at + 1].starts_with(if needed.is_empty() { "  Spare" } else { "  No room" })
-    expect lines[2 * at + 1].ends_with(" and {needed.size - 3} more.") == (needed.size > 3)
-  }
+  expected = links.filter(link => not map.has(link)).map(link => model.omission(map, link))
+  expect report_for(model.text_of(links), room).lines()[8..] == expected.join("").lines()
 }

@@ -28,9 +28,7 @@ test "it agrees with switching off each node and link in turn" (seed: u64, given
   var weak = WeakPoints.of(map)
   for next in links[map.size..] {
     if model.has_route(map, next.a, next.b) {
-      expected = model.needed_between(map, next.a, next.b)
-      found = weak.bypassed_by(next)
-      expect found.size == expected.size and Set.of(found) == Set.of(expected)
+      expect weak.bypassed_by(next) == model.needed_between(map, next.a, next.b)
       weak.add(next)
       map.push(next)
     } else {
