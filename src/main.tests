@@ -3,6 +3,7 @@ import sim
 import system { FakeDisk }
 import tasks
 import server/scenarios { CommandResult, read_file_bytes, run_command, write_file }
+import ./model
 
 // A triangle, and a farm that the old writer would drop first.
 const town = """
@@ -58,6 +59,26 @@ test "when everything fits, the file is the old writer's" with scenarios {
   with_tool(() => {
     expect run_command("write town -l 27 -o map").exit_code == 0
     expect read_file_bytes("map") == Legacy.encode(town_links, 27)
+  })
+}
+
+test "the frame and the omissions are the model's, from any survey's text" (seed: u64, offset: u8)
+    with scenarios {
+  links = model.any_survey(seed)
+  needed = 7 + 5 * model.rank(links).skeleton.size
+  limit = needed - 6 + Int(offset) % 40
+  with_tool(() => {
+    write_file("drawn", model.text_of(links))
+    written = run_command("write drawn --limit {limit} --out map")
+    if limit < needed {
+      expect written.exit_code == 1 and written.stderr.contains("takes {needed} bytes")
+      expect read_file_bytes("map") is none
+    } else {
+      map = model.best_map(links, (limit - 7) / 5)
+      omissions = links.filter(link => not map.has(link)).map(link => model.omission(map, link))
+      expect written.exit_code == 0 and written.stdout.lines()[8..] == omissions.join("").lines()
+      expect read_file_bytes("map") == Legacy.encode(map, 65_535)
+    }
   })
 }
 

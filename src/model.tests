@@ -138,3 +138,31 @@ pub fn omission(map: [Link], link: Link) -> Text {
 
   "{link.a}-{link.b}, Roof {link.a} to Roof {link.b}, quality {link.quality}\n  {reason}\n"
 }
+
+// All of a survey's links, in the order that README.md gives them room.
+pub data Ranking { skeleton: List<Link> = [], bypasses: List<Link> = [], spares: List<Link> = [] }
+
+pub fn rank(survey: [Link]) -> Ranking {
+  var ranking = Ranking {}
+  for link in survey.sorted_by(link => -Int(link.quality)) {
+    if has_route(ranking.skeleton, link.a, link.b) {
+      ranking.spares.push(link)
+    } else {
+      ranking.skeleton.push(link)
+    }
+  }
+
+  loop {
+    map = ranking.skeleton + ranking.bypasses
+    gains = ranking.spares.map(link => needed_between(map, link.a, link.b).size)
+    most = gains.max() else 0
+    if most == 0 { return ranking }
+    ranking.bypasses.push(ranking.spares.remove(gains.find(most) else panic("it's the maximum")))
+  }
+}
+
+pub fn best_map(survey: [Link], room: Size) -> List<Link> {
+  ranking = rank(survey)
+  in_order = ranking.skeleton + ranking.bypasses + ranking.spares
+  survey.filter(link => in_order.first_items(room).has(link))
+}

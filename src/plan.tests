@@ -43,15 +43,33 @@ test "when everything fits, the bytes are the old writer's" (seed: u64, slack: u
   expect frame.encode(choose(survey, limit).map) == Legacy.encode(survey, limit)
 }
 
-test "no room goes to a spare link while a bypass is left out" (seed: u64, extra: u8) {
-  survey = model.random_links(seed, 8, 18)
-  skeleton_size = choose(survey, 65_535).skeleton_size
-  plan = choose(survey, limit_for(skeleton_size + extra % 8))
-  spare_count = plan.map.size - plan.skeleton_size - plan.bypass_count
-  expect spare_count >= 0
-  if spare_count > 0 {
-    expect plan.omitted.all(link => model.needed_between(plan.map, link.a, link.b).is_empty())
+// This judges the maps alone: it adds room for one link at a time, and looks at what got it.
+test "no room goes to a spare link while a bypass is left out" (seed: u64) {
+  survey = each(model.random_links(seed, 8, 18), model.any_survey(seed))
+  fewest = model.rank(survey).skeleton.size
+  var map = choose(survey, limit_for(fewest)).map
+  for room in fewest + 1..=survey.size {
+    larger = choose(survey, limit_for(room)).map
+    added = larger.filter(link => not map.has(link))
+    expect larger.size == room and added.size == 1
+    if model.needed_between(map, added[0].a, added[0].b).is_empty() {
+      omitted = survey.filter(link => not map.has(link))
+      expect omitted.all(link => model.needed_between(map, link.a, link.b).is_empty())
+    }
+
+    map = larger
   }
+}
+
+test "the plan is the model's, whatever the room" (seed: u64, extra: u8) {
+  survey = model.any_survey(seed)
+  ranking = model.rank(survey)
+  room_left = Int(extra) % 10
+  room = ranking.skeleton.size + room_left
+  plan = choose(survey, limit_for(room))
+  expect plan.map == model.best_map(survey, room)
+  expect plan.skeleton_size == ranking.skeleton.size
+  expect plan.bypass_count == min(room_left, ranking.bypasses.size)
 }
 
 test "a bypass comes before a better link, and the best of the rest is the spare" {
