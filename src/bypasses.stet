@@ -13,6 +13,7 @@ fn is_better(first: Candidate, second: Candidate) -> Bool {
 // points that those before it left, and the list only stops short when no link bypasses any.
 pub fn pick(survey: [Link], in_skeleton: [Bool], room: Size) -> List<Int> {
   require in_skeleton.size == survey.size
+  proved require network.repeats_no_pair(survey)
   claim every at in result { 0 <= at < survey.size }
 
   var weak = WeakPoints.of(network.flagged(survey, in_skeleton, true))

@@ -59,6 +59,8 @@ fn print(text: Str) {
 }
 
 fn read_survey(path: Path) -> Survey {
+  claim if fails failure { failure.trouble is :bad_input }
+
   contents = read_file(path)
   survey.parse(contents) catch e {
     fail Failure { trouble: :bad_input, message: "line {e.number}: {e.problem.message}" }
@@ -109,6 +111,16 @@ fn old_frame(links: [Link], limit: u16) -> List<u8> {
   Legacy.encode(links, limit) catch _ { panic("the old writer has no room where the new one has") }
 }
 
+// The links that the old writer would have sent.
+fn old_map(links: [Link], limit: u16) -> List<Link> {
+  map = Legacy.decode(old_frame(links, limit)) catch damage {
+    panic("the old decoder refused the old writer's frame: {damage.message}")
+  }
+
+  if not links.starts_with(map) { panic("the old writer sent other links than the first ones") }
+  map
+}
+
 fn refusal(too_small: plan.TooSmall, limit: u16) -> Failure {
   links = too_small.skeleton_size.with_noun("link")
   needed = frame.size_for(too_small.skeleton_size)
@@ -135,11 +147,7 @@ fn run_write(survey_path: Path, limit: u16, out: Path) {
   }
 
   chosen = write_map(surveyed.links, limit, out)
-  old_map = Legacy.decode(old_frame(surveyed.links, limit)) catch damage {
-    panic("the old decoder refused the old writer's frame: {damage.message}")
-  }
-
-  print(report.describe(surveyed, chosen, old_map))
+  print(report.describe(surveyed, chosen, old_map(surveyed.links, limit)))
 }
 
 fn run_read(path: Path) {

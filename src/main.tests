@@ -134,6 +134,12 @@ test "nothing is written if the old code disagrees"
   expect Fs.files.is_empty()
 }
 
+test "the old writer's map isn't measured unless it's the survey's first links" {
+  Legacy.decode.answer_next([town_links[0], town_links[0]])
+  sim.allow_panics(1)
+  expect tasks.isolated(() => old_map(town_links, 17)) fails tasks.StopReport { .. }
+}
+
 const osona: [u8] = embed "../examples/osona.survey"
 
 test "in Osona, 97 bytes leave no weak point, where the old writer cuts off villages"

@@ -61,6 +61,8 @@ pub fn flagged(links: [Link], flags: [Bool], wanted: Bool) -> List<Link> {
     any at in 0..links.size { links[at] == link and flags[at] == wanted }
   }
 
+  claim if repeats_no_pair(links) { repeats_no_pair(result) }
+
   var found = List<Link>()
   for at, link in links {
     if flags[at] == wanted { found.push(link) }

@@ -43,6 +43,8 @@ pub fn choose(survey: [Link], limit: u16) -> Plan {
       and result.omitted == survey.filter(link => not result.map.has(link))
   }
 
+  claim if succeeds { network.repeats_no_pair(result.map) }
+
   var is_kept = skeleton.find(survey)
   skeleton_size = is_kept.count(flag => flag)
   room = frame.capacity(limit) else fail TooSmall { skeleton_size }

@@ -11,6 +11,8 @@ const max_named = 3
 
 // `old_map` is what the old writer would have sent at the same limit.
 pub fn describe(survey: Survey, plan: Plan, old_map: [Link]) -> Text {
+  proved require network.repeats_no_pair(plan.map) and network.repeats_no_pair(old_map)
+
   spare_count = plan.map.size - plan.skeleton_size - plan.bypass_count
   var text = "Wrote {frame.size_for(plan.map.size)} bytes: "
   text.add("{plan.skeleton_size.with_noun("skeleton link")}, ")
@@ -29,12 +31,16 @@ fn row(title: Str, links: Str, parts: Str, weak: Str) -> Text {
 }
 
 fn measure(title: Str, map: [Link], node_count: Size) -> Text {
+  proved require network.repeats_no_pair(map)
+
   // Each node starts as a part of its own, and each link of a skeleton joins two parts.
   parts = node_count - skeleton.find(map).count(flag => flag)
   row(title, "{map.size}", "{parts}", "{WeakPoints.of(map).count()}")
 }
 
 fn omissions(survey: Survey, plan: Plan) -> Text {
+  proved require network.repeats_no_pair(plan.map)
+
   if plan.omitted.is_empty() { return "Nothing was left out.\n" }
 
   var text = "The frame is full, which leaves out {plan.omitted.size.with_noun("link")}:\n"

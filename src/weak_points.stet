@@ -22,8 +22,9 @@ pub type WeakPoints {
   blocks: UnionFind = UnionFind.new(),
 }
 
-// No two of the links may join the same pair of nodes.
 pub fn WeakPoints.of(map: [Link]) -> WeakPoints {
+  proved require network.repeats_no_pair(map)
+
   var links_at = Map<u16, List<Link>>()
   for link in map {
     links_at.get_or_insert(link.a, []).push(link)
