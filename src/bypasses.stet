@@ -19,6 +19,12 @@ pub fn pick(survey: [Link], in_skeleton: [Bool], room: Size) -> List<Int> {
   var weak = WeakPoints.of(network.flagged(survey, in_skeleton, true))
   var candidates = Heap<Candidate>(), picked = List<Int>()
   for at, link in survey {
+    invariant every candidate in candidates.items() {
+      candidate.at < at and not in_skeleton[candidate.at]
+    }
+
+    invariant candidates.items().all_distinct(candidate => candidate.at)
+
     if in_skeleton[at] { continue }
     gain = weak.bypassed_by(link).size
     candidates.push(Candidate { at, gain, quality: link.quality }, is_better)
@@ -27,7 +33,16 @@ pub fn pick(survey: [Link], in_skeleton: [Bool], room: Size) -> List<Int> {
   // Adding a link never raises another's gain. So if the best candidate's is still right, it's the
   // best of all, and the others needn't be looked at.
   while picked.size < room {
+    invariant every candidate in candidates.items() {
+      candidate.at < survey.size and not weak.map.has(survey[candidate.at])
+    }
+
+    invariant candidates.items().all_distinct(candidate => candidate.at)
+
     best = candidates.pop(is_better) else break
+    prove (candidates.items() + [best]).all_distinct(candidate => candidate.at)
+    prove every candidate in candidates.items() { candidate.at != best.at }
+    prove every candidate in candidates.items() { survey[candidate.at] != survey[best.at] }
     gain = weak.bypassed_by(survey[best.at]).size
     if gain == 0 { continue }
     if gain < best.gain {

@@ -3,11 +3,35 @@
 // A block is a part of the map that no single node's failure can split. Blocks meet at the nodes
 // that are weak points, and a block of just one link is a weak point itself. A new link makes a
 // loop, which merges all the blocks between its ends.
+part proofs/block_tree, proofs/changes, proofs/misses_none
+
 import graph { UnionFind }
 import ./network { Link }
 
 // A node or a link whose failure alone would separate nodes that are still working.
 pub type WeakPoint = node(u16) | link(Link)
+
+pub spec fn survives(link: Link, failure: WeakPoint) -> Bool {
+  match failure {
+    :node(node) => link.a != node and link.b != node
+    :link(broken) => link != broken
+  }
+}
+
+// After this failure, no working link leads out of the group.
+pub spec fn is_cut_off_by(failure: WeakPoint, group: Set<u16>, map: [Link]) -> Bool {
+  every link in map {
+    if survives(link, failure) { group.has(link.a) == group.has(link.b) }
+  }
+}
+
+// If this point failed, the link would still work, but the map would have no route between its
+// ends.
+pub spec fn would_bypass(link: Link, point: WeakPoint, map: [Link]) -> Bool {
+  survives(link, point) and any group: Set<u16> {
+    is_cut_off_by(point, group, map) and group.has(link.a) != group.has(link.b)
+  }
+}
 
 // A node's place in a breadth-first search of the map. Places are numbered in that order, so a
 // parent's number is always the lower.
@@ -20,23 +44,38 @@ pub type WeakPoints {
   places: List<Place> = [],
   place_of: Map<u16, Size> = Map(),
   blocks: UnionFind = UnionFind.new(),
+  block_of: ProofOnly<List<Int>> = proof_only([]),
+  pub readonly map: ProofOnly<List<Link>> = proof_only([]),
 }
+  claim every place: Int { @blocks.smallest_in_set(place) == @tree().block(place) }
+  claim @tree().is_well_formed()
+  claim @tree().has_solid_blocks()
 
 pub fn WeakPoints.of(map: [Link]) -> WeakPoints {
   proved require network.repeats_no_pair(map)
+  claim every link: Link { result.map.has(link) == map.has(link) }
 
   var links_at = Map<u16, List<Link>>()
   for link in map {
+    invariant are_links_at(links_at, map)
+
     links_at.get_or_insert(link.a, []).push(link)
     links_at.get_or_insert(link.b, []).push(link)
   }
 
   var found = WeakPoints {}, next = 0
   for start, _ in links_at {
+    invariant found.has_only_uplinks_from(map)
+
     found.visit(start, none)
     while next < found.places.size {
+      invariant found.has_only_uplinks_from(map)
+
       node = found.places[next].node
       for link in links_at.get(node) else panic("a placed node has links") {
+        invariant found.has_only_uplinks_from(map)
+        invariant next < found.places.size and found.places[next].node == node
+
         found.visit(if link.a == node { link.b } else { link.a }, Uplink { parent: next, link })
       }
 
@@ -45,7 +84,11 @@ pub fn WeakPoints.of(map: [Link]) -> WeakPoints {
   }
 
   uplinks = Set.of(found.places.filter_map(place => place.uplink?.link))
-  for link in map {
+  for done, link in map {
+    invariant every other: Link {
+      found.map.has(other) == (uplinks.has(other) or map[..done].has(other))
+    }
+
     if not uplinks.has(link) { found.add(link) }
   }
 
@@ -53,18 +96,34 @@ pub fn WeakPoints.of(map: [Link]) -> WeakPoints {
 }
 
 fn WeakPoints.visit(edit self, node: u16, uplink: Uplink?) {
+  proved require if uplink is some(up) {
+    up.parent < @places.size
+      and not up.is_bypassed
+      and network.joins(up.link, node, @places[up.parent].node)
+  }
+
+  claim @places
+    == if old @place_of.has(node) { old @places } else { old @places + [Place { node, uplink }] }
+  claim @map
+    == if not old @place_of.has(node) and uplink is some(up) {
+      old @map + [up.link]
+    } else {
+      old @map
+    }
+
   if @place_of.has(node) { return }
+  spec before = @tree()
+  @block_of = proof_only(@block_of + [@places.size])
+  @map = proof_only(if uplink is some(up) { @map + [up.link] } else { @map })
   @place_of[node] = @places.size
   @places.push(Place { node, uplink })
+  prove is_visit(before, Place { node, uplink }, @tree())
+  proof visiting_keeps_the_form(before, Place { node, uplink }, @tree())
+  proof visiting_keeps_blocks_solid(before, Place { node, uplink }, @tree())
 }
 
 fn WeakPoints.place_of_node(self, node: u16) -> Size {
   @place_of.get(node) else panic("the link's ends aren't in the map")
-}
-
-fn WeakPoints.uplink(self, place: Size) -> edit Uplink {
-  edit uplink = @places[place].uplink else panic("the link's ends aren't connected in the map")
-  uplink
 }
 
 // What every route between two nodes passes through, in order.
@@ -72,16 +131,36 @@ type Route { blocks: List<Size> = [], weak_points: List<WeakPoint> = [] }
 
 // Climbs from both of the link's ends, a block at a time, until they meet.
 fn WeakPoints.route_between(edit self, link: Link) -> Route {
+  spec tree = old @tree()
+  spec a = tree.place(link.a)
+  spec b = tree.place(link.b)
+  claim identical(@tree(), tree)
+  claim tree.has(a) and tree.has(b) and tree.meet(a, b)
+  claim result.weak_points == tree.between(a, b)
+  claim tree.are_blocks_between(a, b, result.blocks)
+
   var ends = [@place_of_node(link.a), @place_of_node(link.b)]
   var halves = [Route {}, Route {}]
   while ends[0] != ends[1] {
+    invariant tree.has(ends[0]) and tree.has(ends[1])
+    invariant every place: Int { @blocks.smallest_in_set(place) == tree.block(place) }
+    invariant tree.meet(a, b) == tree.meet(ends[0], ends[1])
+    invariant tree.between(a, b)
+      == halves[0].weak_points + tree.between(ends[0], ends[1]) + halves[1].weak_points.reversed()
+    invariant every block: Size {
+      tree.crosses(a, b, block)
+        == (halves[0].blocks.has(block)
+          or halves[1].blocks.has(block)
+          or tree.crosses(ends[0], ends[1], block))
+    }
+
     blocks = [@blocks.find(ends[0]), @blocks.find(ends[1])]
     side = if blocks[0] > blocks[1] { 0 } else { 1 }
     edit half = halves[side]
     half.blocks.push(blocks[side])
     if blocks[0] == blocks[1] { break }
 
-    uplink = @uplink(blocks[side])
+    uplink = @places[blocks[side]].uplink else panic("the link's ends aren't connected in the map")
     if not uplink.is_bypassed { half.weak_points.push(:link(uplink.link)) }
     ends[side] = uplink.parent
     if ends[0] != ends[1] { half.weak_points.push(:node(@places[uplink.parent].node)) }
@@ -96,16 +175,46 @@ fn WeakPoints.route_between(edit self, link: Link) -> Route {
 // The weak points that separate this new link's ends, in order from `a` to `b`. Its ends have to be
 // connected in the map. This only edits self to shorten later searches.
 pub fn WeakPoints.bypassed_by(edit self, link: Link) -> List<WeakPoint> {
-  @route_between(link).weak_points
+  claim @map == old @map
+  claim every point: WeakPoint {
+    if would_bypass(link, point, @map) { result.has(point) }
+  }
+
+  spec tree = @tree()
+  points = @route_between(link).weak_points
+  prove every point: WeakPoint, group: Set<u16> {
+    if survives(link, point) and is_cut_off_by(point, group, @map) {
+      points.has(point) or group.has(link.a) == group.has(link.b)
+    }
+  } by {
+    ends_stay_together(tree, tree.place(link.a), tree.place(link.b), group, point)
+  }
+
+  points
 }
 
 // Adds a link whose ends are already connected in the map.
 pub fn WeakPoints.add(edit self, link: Link) {
+  proved require not @map.has(link)
+  claim @map == old @map + [link]
+
+  spec before = @tree()
   blocks = @route_between(link).blocks
-  for block in blocks {
-    @uplink(block).is_bypassed = true
+  proof route_has_blocks(before, link, blocks)
+  for done, block in blocks {
+    invariant is_merging(before, blocks, done, @places, @blocks)
+
+    edit uplink = @places[block].uplink else panic("a block has an uplink")
+    uplink.is_bypassed = true
     _ = @blocks.union(blocks[0], block)
   }
+
+  spec lowest = @blocks.smallest_in_set(blocks[0])
+  @block_of = proof_only(merged_blocks(before, blocks, lowest))
+  @map = proof_only(@map + [link])
+  proof merging_adds_the_link(before, link, blocks, @blocks, @tree())
+  proof merging_keeps_the_form(before, link, lowest, @tree())
+  proof merging_keeps_blocks_solid(before, link, lowest, @tree())
 }
 
 // How many of the map's nodes and links are weak points.
