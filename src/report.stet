@@ -12,6 +12,7 @@ const max_named = 3
 // `old_map` is what the old writer would have sent at the same limit.
 pub fn describe(survey: Survey, plan: Plan, old_map: [Link]) -> Text {
   proved require network.repeats_no_pair(plan.map) and network.repeats_no_pair(old_map)
+  proved require every link in plan.omitted { not plan.map.has(link) }
 
   spare_count = plan.map.size - plan.skeleton_size - plan.bypass_count
   var text = "Wrote {frame.size_for(plan.map.size)} bytes: "
@@ -40,6 +41,7 @@ fn measure(title: Str, map: [Link], node_count: Size) -> Text {
 
 fn omissions(survey: Survey, plan: Plan) -> Text {
   proved require network.repeats_no_pair(plan.map)
+  proved require every link in plan.omitted { not plan.map.has(link) }
 
   if plan.omitted.is_empty() { return "Nothing was left out.\n" }
 

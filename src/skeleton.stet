@@ -4,6 +4,7 @@ part proofs/skeleton
 
 import graph { UnionFind }
 import ./network { Link, best_first }
+import ./proofs/groups
 
 // Returns a flag for each link, which is set if it's in the skeleton.
 pub fn find(links: [Link]) -> List<Bool> {

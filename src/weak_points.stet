@@ -3,10 +3,11 @@
 // A block is a part of the map that no single node's failure can split. Blocks meet at the nodes
 // that are weak points, and a block of just one link is a weak point itself. A new link makes a
 // loop, which merges all the blocks between its ends.
-part proofs/block_tree, proofs/changes, proofs/misses_none
+part proofs/block_tree, proofs/changes, proofs/misses_none, proofs/invents_none
 
 import graph { UnionFind }
 import ./network { Link }
+import ./proofs/groups
 
 // A node or a link whose failure alone would separate nodes that are still working.
 pub type WeakPoint = node(u16) | link(Link)
@@ -33,6 +34,12 @@ pub spec fn would_bypass(link: Link, point: WeakPoint, map: [Link]) -> Bool {
   }
 }
 
+// These are all the points that the link would bypass, each of them once, and no others.
+pub spec fn are_bypassed(points: [WeakPoint], link: Link, map: [Link]) -> Bool {
+  points.all_distinct(point => point)
+    and every point: WeakPoint { points.has(point) == would_bypass(link, point, map) }
+}
+
 // A node's place in a breadth-first search of the map. Places are numbered in that order, so a
 // parent's number is always the lower.
 type Place { node: u16, uplink: Uplink? }
@@ -50,6 +57,7 @@ pub type WeakPoints {
   claim every place: Int { @blocks.smallest_in_set(place) == @tree().block(place) }
   claim @tree().is_well_formed()
   claim @tree().has_solid_blocks()
+  claim @tree().has_links_in_blocks()
 
 pub fn WeakPoints.of(map: [Link]) -> WeakPoints {
   proved require network.repeats_no_pair(map)
@@ -120,6 +128,7 @@ fn WeakPoints.visit(edit self, node: u16, uplink: Uplink?) {
   prove is_visit(before, Place { node, uplink }, @tree())
   proof visiting_keeps_the_form(before, Place { node, uplink }, @tree())
   proof visiting_keeps_blocks_solid(before, Place { node, uplink }, @tree())
+  proof visiting_keeps_links_in_blocks(before, Place { node, uplink }, @tree())
 }
 
 fn WeakPoints.place_of_node(self, node: u16) -> Size {
@@ -175,21 +184,12 @@ fn WeakPoints.route_between(edit self, link: Link) -> Route {
 // The weak points that separate this new link's ends, in order from `a` to `b`. Its ends have to be
 // connected in the map. This only edits self to shorten later searches.
 pub fn WeakPoints.bypassed_by(edit self, link: Link) -> List<WeakPoint> {
+  proved require not @map.has(link)
   claim @map == old @map
-  claim every point: WeakPoint {
-    if would_bypass(link, point, @map) { result.has(point) }
-  }
+  claim are_bypassed(result, link, @map)
 
-  spec tree = @tree()
   points = @route_between(link).weak_points
-  prove every point: WeakPoint, group: Set<u16> {
-    if survives(link, point) and is_cut_off_by(point, group, @map) {
-      points.has(point) or group.has(link.a) == group.has(link.b)
-    }
-  } by {
-    ends_stay_together(tree, tree.place(link.a), tree.place(link.b), group, point)
-  }
-
+  proof finds_just_the_weak_points(@tree(), link)
   points
 }
 
@@ -215,6 +215,7 @@ pub fn WeakPoints.add(edit self, link: Link) {
   proof merging_adds_the_link(before, link, blocks, @blocks, @tree())
   proof merging_keeps_the_form(before, link, lowest, @tree())
   proof merging_keeps_blocks_solid(before, link, lowest, @tree())
+  proof merging_keeps_links_in_blocks(before, link, lowest, @tree())
 }
 
 // How many of the map's nodes and links are weak points.

@@ -59,40 +59,12 @@ proof fn a_link_joins_two_parts_at_most(links: [Link]) {
   }
 }
 
-// A proof can only use a call that's known to return, which `Set.of` isn't.
-fn set_of(nodes: [u16]) -> Set<u16> {
-  require nodes.size <= node_count
-  claim every node: u16 { result.has(node) == nodes.has(node) }
-  claim never panics
-  claim terminates
-
-  var set = Set<u16>()
-  for at, node in nodes {
-    invariant set.size <= at
-
-    set.add(node)
-  }
-
-  set
-}
-
 // The part that one end is in is cut off in the map, so it is in the survey too.
 proof fn stays_within_parts(map: [Link], survey: [Link], link: Link) {
   require network.keeps_connected(map, survey), survey.has(link)
   claim is_within_parts(link, map)
 
-  nodes = range_list(0, node_count).map(node => u16.wrap(node))
-  members = nodes.filter(node => part_of(map, node) == part_of(map, link.a))
-  prove every node: u16 { nodes[node] == node }
-  group = set_of(members)
-  prove every node: u16 {
-    members.has(node) == (part_of(map, node) == part_of(map, link.a))
-  }
-
-  prove every node: u16 {
-    group.has(node) == (part_of(map, node) == part_of(map, link.a))
-  }
-
+  group = groups.nodes_where(node => part_of(map, node) == part_of(map, link.a))
   links_are_within_parts(map)
   prove network.is_cut_off(group, map)
 }
