@@ -1,6 +1,6 @@
 // Ranks the links that would give the skeleton backup routes.
 import ./network { Link }
-import ./weak_points { WeakPoints }
+import ./weak_points { WeakPoints, is_spare }
 
 // `gain` is how many weak points the link bypassed when that was last worked out.
 type Candidate { at: Size, gain: Size, quality: Int }
@@ -9,26 +9,45 @@ fn is_better(first: Candidate, second: Candidate) -> Bool {
   (first.gain, first.quality, -first.at) > (second.gain, second.quality, -second.at)
 }
 
-// Returns the positions of up to `room` links to add to the skeleton. Each bypasses the most weak
-// points that those before it left, and the list only stops short when no link bypasses any.
-pub fn pick(survey: [Link], in_skeleton: [Bool], room: Size) -> List<Int> {
-  require in_skeleton.size == survey.size
-  proved require network.repeats_no_pair(survey)
-  claim every at in result { 0 <= at < survey.size }
+spec fn is_waiting(at: Int, candidates: Heap<Candidate>) -> Bool {
+  any candidate in candidates.items() { candidate.at == at }
+}
 
-  var weak = WeakPoints.of(network.flagged(survey, in_skeleton, true))
-  var candidates = Heap<Candidate>(), picked = List<Int>()
+// Each of the backups goes around a weak point that the skeleton and those before it have.
+pub spec fn are_needed(skeleton: [Link], backups: [Link]) -> Bool {
+  every at, link in backups { not is_spare(link, skeleton + backups[..at]) }
+}
+
+// Flags and returns up to `room` links to add to the skeleton, whose own are flagged already. Each
+// bypasses the most weak points that those before it left.
+pub fn pick(survey: [Link], skeleton: [Link], edit is_kept: [Bool], room: Size) -> List<Link> {
+  proved require network.repeats_no_pair(survey) and network.repeats_no_pair(skeleton)
+  proved require network.are_flagged(skeleton, survey, is_kept)
+  claim every link in result { survey.has(link) }
+  claim network.are_flagged(skeleton + result, survey, is_kept)
+  claim is_kept.count(flag => flag) == (old is_kept).count(flag => flag) + result.size
+  claim result.size <= room and are_needed(skeleton, result)
+
+  // It only stops short when no link bypasses anything.
+  claim result.size == room or every link in survey { is_spare(link, skeleton + result) }
+
+  var weak = WeakPoints.of(skeleton)
+  var candidates = Heap<Candidate>(), picked = List<Link>()
   for at, link in survey {
     invariant every candidate in candidates.items() {
-      candidate.at < at and not in_skeleton[candidate.at]
+      candidate.at < at and not is_kept[candidate.at]
     }
 
     invariant candidates.items().all_distinct(candidate => candidate.at)
 
-    if in_skeleton[at] { continue }
+    invariant every other in 0..at { is_kept[other] or is_waiting(other, candidates) }
+
+    if is_kept[at] { continue }
     gain = weak.bypassed_by(link).size
     candidates.push(Candidate { at, gain, quality: link.quality }, is_better)
   }
+
+  proof weak_points.spares_stay_spare(skeleton, skeleton)
 
   // Adding a link never raises another's gain. So if the best candidate's is still right, it's the
   // best of all, and the others needn't be looked at.
@@ -39,6 +58,11 @@ pub fn pick(survey: [Link], in_skeleton: [Bool], room: Size) -> List<Int> {
 
     invariant candidates.items().all_distinct(candidate => candidate.at)
 
+    invariant weak.map == skeleton + picked
+    invariant network.are_flagged(weak.map, survey, is_kept)
+    invariant are_needed(skeleton, picked)
+    invariant every at, link in survey { is_waiting(at, candidates) or is_spare(link, weak.map) }
+
     best = candidates.pop(is_better) else break
     prove (candidates.items() + [best]).all_distinct(candidate => candidate.at)
     prove every candidate in candidates.items() { candidate.at != best.at }
@@ -48,10 +72,20 @@ pub fn pick(survey: [Link], in_skeleton: [Bool], room: Size) -> List<Int> {
     if gain < best.gain {
       candidates.push(Candidate { ..best, gain }, is_better)
     } else {
+      proof weak_points.spares_stay_spare(weak.map, weak.map + [survey[best.at]])
+      proof one_more_is_needed(skeleton, picked, survey[best.at])
       weak.add(survey[best.at])
-      picked.push(best.at)
+      picked.push(survey[best.at])
+      is_kept[best.at] = true
     }
   }
 
   picked
+}
+
+proof fn one_more_is_needed(skeleton: [Link], backups: [Link], next: Link) {
+  require are_needed(skeleton, backups), not is_spare(next, skeleton + backups)
+  claim are_needed(skeleton, backups + [next])
+
+  prove every at in 0..=backups.size { (backups + [next])[..at] == backups[..at] }
 }

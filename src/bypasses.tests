@@ -1,13 +1,20 @@
 import ./model
 import ./skeleton
 
+// The positions of the links that are picked, in order.
+fn picked(survey: [Link], in_skeleton: [Bool], room: Size) -> List<Int> {
+  var is_kept = copy in_skeleton
+  links = pick(survey, network.flagged(survey, in_skeleton, true), edit is_kept, room)
+  links.map(link => survey.find(link) else panic("it isn't in the survey"))
+}
+
 test "a poor link that closes a long loop beats a good one that closes a short loop" {
   survey = model.links_between([(1, 2), (2, 3), (3, 4), (4, 5)])
     + [Link { a: 1, b: 3, quality: 50 }, Link { a: 1, b: 5, quality: 5 }]
 
   in_skeleton = [true, true, true, true, false, false]
-  expect pick(survey, in_skeleton, 0).is_empty()
-  expect pick(survey, in_skeleton, each(1, 2)) == [5]
+  expect picked(survey, in_skeleton, 0).is_empty()
+  expect picked(survey, in_skeleton, each(1, 2)) == [5]
 }
 
 test "it matches trying every link at every step" (seed: u64) {
@@ -28,6 +35,6 @@ test "it matches trying every link at every step" (seed: u64) {
   }
 
   for room in 0..=expected.size + 1 {
-    expect pick(survey, in_skeleton, room) == expected.first_items(room)
+    expect picked(survey, in_skeleton, room) == expected.first_items(room)
   }
 }

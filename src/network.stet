@@ -40,6 +40,10 @@ pub fn best_first(links: [Link]) -> List<Int> {
   order
 }
 
+pub spec fn are_flagged(chosen: [Link], links: [Link], flags: [Bool]) -> Bool {
+  flags.size == links.size and every at, link in links { chosen.has(link) == flags[at] }
+}
+
 // The links whose flag is `wanted`.
 pub fn flagged(links: [Link], flags: [Bool], wanted: Bool) -> List<Link> {
   require flags.size == links.size
@@ -52,10 +56,12 @@ pub fn flagged(links: [Link], flags: [Bool], wanted: Bool) -> List<Link> {
   claim if every flag in flags { flag == wanted } { result == links }
 
   claim every other: List<Link> {
-    if every at, link in links { other.has(link) == flags[at] } {
+    if are_flagged(other, links, flags) {
       result == links.filter(link => other.has(link) == wanted)
     }
   }
+
+  claim if wanted and repeats_no_pair(links) { are_flagged(result, links, flags) }
 
   claim every link in result {
     any at in 0..links.size { links[at] == link and flags[at] == wanted }
@@ -65,6 +71,9 @@ pub fn flagged(links: [Link], flags: [Bool], wanted: Bool) -> List<Link> {
 
   var found = List<Link>()
   for at, link in links {
+    invariant every kept in found { links[..at].has(kept) }
+    invariant if repeats_no_pair(links) { repeats_no_pair(found) }
+
     if flags[at] == wanted { found.push(link) }
   }
 

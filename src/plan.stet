@@ -4,9 +4,11 @@ import ./bypasses
 import ./frame
 import ./network { Link, best_first, flagged }
 import ./skeleton
+import ./weak_points { is_spare }
 
-// Both lists are in the survey's order, which is how the old writer lists links.
-pub data Plan { map: List<Link>, omitted: List<Link>, skeleton_size: Size, bypass_count: Size }
+// `map` and `omitted` are in the survey's order, which is how the old writer lists links.
+// `bypasses` is in the order that they were chosen. What else the map has is spare.
+pub data Plan { map: List<Link>, omitted: List<Link>, skeleton: List<Link>, bypasses: List<Link> }
 
 // The limit has no room for the skeleton.
 pub data TooSmall { skeleton_size: Size }
@@ -45,19 +47,45 @@ pub fn choose(survey: [Link], limit: u16) -> Plan {
 
   claim if succeeds { network.repeats_no_pair(result.map) }
 
+  // The skeleton and the bypasses are what they're called.
+  claim if succeeds {
+    network.keeps_connected(result.skeleton, survey)
+      and (every map: List<Link> {
+        if network.keeps_connected(map, survey) { result.skeleton.size <= map.size }
+      })
+      and bypasses.are_needed(result.skeleton, result.bypasses)
+      and every link in result.skeleton + result.bypasses { result.map.has(link) }
+  }
+
+  // No other link gets room while one that would bypass a weak point is left out.
+  claim if succeeds {
+    (every link in result.map { result.skeleton.has(link) or result.bypasses.has(link) })
+      or every link in result.omitted { is_spare(link, result.map) }
+  }
+
   var is_kept = skeleton.find(survey)
   skeleton_size = is_kept.count(flag => flag)
   room = frame.capacity(limit) else fail TooSmall { skeleton_size }
   if skeleton_size > room { fail TooSmall { skeleton_size } }
 
-  backups = bypasses.pick(survey, is_kept, room - skeleton_size)
-  keep_first(edit is_kept, backups + best_first(survey), room)
-  Plan {
-    map: flagged(survey, is_kept, true),
-    omitted: flagged(survey, is_kept, false),
-    skeleton_size,
-    bypass_count: backups.size,
+  tree = flagged(survey, is_kept, true)
+  prove every group: Set<u16> {
+    if network.is_cut_off(group, tree) { skeleton.no_flagged_link_leaves(group, survey, is_kept) }
   }
+
+  prove network.keeps_connected(tree, survey)
+  backups = bypasses.pick(survey, tree, edit is_kept, room - skeleton_size)
+  keep_first(edit is_kept, best_first(survey), room)
+  map = flagged(survey, is_kept, true)
+  prove network.are_flagged(map, survey, is_kept)
+  prove every link in tree + backups { map.has(link) }
+  proof weak_points.spares_stay_spare(tree + backups, map)
+  prove backups.size == room - skeleton_size or every link in survey { is_spare(link, map) }
+  prove if backups.size == room - skeleton_size {
+    every link in map { (tree + backups).has(link) }
+  }
+
+  Plan { map, omitted: flagged(survey, is_kept, false), skeleton: tree, bypasses: backups }
 }
 
 // Keeps the links at these positions in turn, until `room` links are kept in all.
@@ -69,6 +97,7 @@ fn keep_first(edit is_kept: [Bool], wanted: [Int], room: Size) {
     if was_kept { is_kept[at] }
   }
 
+  claim if (old is_kept).count(flag => flag) == room { is_kept == old is_kept }
   claim is_kept.count(flag => flag) == room or every at in wanted { is_kept[at] }
 
   var kept = is_kept.count(flag => flag)

@@ -22,7 +22,7 @@ test "a limit is refused only if no connecting map fits" (seed: u64) {
   expect choose(survey, limit_for(fewest) - 1) fails TooSmall { .. }
   for room in fewest..=survey.size {
     plan = choose(survey, limit_for(room) + 4)
-    expect plan.skeleton_size == fewest and plan.map.size == room
+    expect plan.skeleton.size == fewest and plan.map.size == room
     expect model.connects(plan.map, survey)
     expect plan.map == survey.filter(link => not plan.omitted.has(link))
     expect plan.omitted == survey.filter(link => not plan.map.has(link))
@@ -68,8 +68,8 @@ test "the plan is the model's, whatever the room" (seed: u64, extra: u8) {
   room = ranking.skeleton.size + room_left
   plan = choose(survey, limit_for(room))
   expect plan.map == model.best_map(survey, room)
-  expect plan.skeleton_size == ranking.skeleton.size
-  expect plan.bypass_count == min(room_left, ranking.bypasses.size)
+  expect plan.skeleton == survey.filter(link => ranking.skeleton.has(link))
+  expect plan.bypasses == ranking.bypasses.first_items(room_left)
 }
 
 test "a bypass comes before a better link, and the best of the rest is the spare" {

@@ -14,10 +14,10 @@ pub fn describe(survey: Survey, plan: Plan, old_map: [Link]) -> Text {
   proved require network.repeats_no_pair(plan.map) and network.repeats_no_pair(old_map)
   proved require every link in plan.omitted { not plan.map.has(link) }
 
-  spare_count = plan.map.size - plan.skeleton_size - plan.bypass_count
+  spare_count = plan.map.size - plan.skeleton.size - plan.bypasses.size
   var text = "Wrote {frame.size_for(plan.map.size)} bytes: "
-  text.add("{plan.skeleton_size.with_noun("skeleton link")}, ")
-  text.add("{plan.bypass_count.with_noun("bypass", "bypasses")} and ")
+  text.add("{plan.skeleton.size.with_noun("skeleton link")}, ")
+  text.add("{plan.bypasses.size.with_noun("bypass", "bypasses")} and ")
   text.add("{spare_count.with_noun("spare")}.\n\n")
 
   text.add(row("", "links", "separate parts", "single points of failure"))

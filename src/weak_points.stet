@@ -34,6 +34,12 @@ pub spec fn would_bypass(link: Link, point: WeakPoint, map: [Link]) -> Bool {
   }
 }
 
+// The link would bypass nothing: no single failure separates its ends in the map.
+pub spec fn is_spare(link: Link, map: [Link]) -> Bool {
+  opaque
+  every point: WeakPoint { not would_bypass(link, point, map) }
+}
+
 // These are all the points that the link would bypass, each of them once, and no others.
 pub spec fn are_bypassed(points: [WeakPoint], link: Link, map: [Link]) -> Bool {
   points.all_distinct(point => point)
@@ -61,7 +67,7 @@ pub type WeakPoints {
 
 pub fn WeakPoints.of(map: [Link]) -> WeakPoints {
   proved require network.repeats_no_pair(map)
-  claim every link: Link { result.map.has(link) == map.has(link) }
+  claim result.map == map
 
   var links_at = Map<u16, List<Link>>()
   for link in map {
@@ -100,6 +106,9 @@ pub fn WeakPoints.of(map: [Link]) -> WeakPoints {
     if not uplinks.has(link) { found.add(link) }
   }
 
+  spec before = found.tree()
+  found.map = proof_only(map)
+  proof order_of_links_is_ignored(before, found.tree())
   found
 }
 
@@ -187,9 +196,11 @@ pub fn WeakPoints.bypassed_by(edit self, link: Link) -> List<WeakPoint> {
   proved require not @map.has(link)
   claim @map == old @map
   claim are_bypassed(result, link, @map)
+  claim result.is_empty() == is_spare(link, @map)
 
   points = @route_between(link).weak_points
   proof finds_just_the_weak_points(@tree(), link)
+  prove points.is_empty() or would_bypass(link, points[0], @map)
   points
 }
 
@@ -232,4 +243,16 @@ pub fn WeakPoints.count(self) -> Int {
   }
 
   weak_links + blocks_at.count(blocks => blocks > 1)
+}
+
+// More links make no new weak point between two nodes.
+pub proof fn spares_stay_spare(map: [Link], larger: [Link]) {
+  require every link in map { larger.has(link) }
+  claim every link: Link {
+    if is_spare(link, map) or larger.has(link) { is_spare(link, larger) }
+  }
+
+  prove every point: WeakPoint, group: Set<u16> {
+    if is_cut_off_by(point, group, larger) { is_cut_off_by(point, group, map) }
+  }
 }

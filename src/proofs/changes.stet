@@ -204,3 +204,27 @@ proof fn merging_adds_the_link(
   route_has_blocks(before, link, blocks)
   prove blocks[..max(blocks.size, 1)] == blocks and blocks[..blocks.size] == blocks
 }
+
+proof fn order_of_links_is_ignored(before: BlockTree, after: BlockTree) {
+  require identical(after, BlockTree { ..before, map: after.map })
+  require every link: Link { after.map.has(link) == before.map.has(link) }
+  require before.is_well_formed(), before.has_solid_blocks(), before.has_links_in_blocks()
+  claim after.is_well_formed() and after.has_solid_blocks() and after.has_links_in_blocks()
+
+  prove every place in 0..after.places.size { after.is_well_placed(place) } by {
+    prove before.is_well_placed(place)
+  }
+
+  prove every link in after.map { after.is_in_a_block(link) } by {
+    prove before.is_in_a_block(link)
+  }
+
+  prove every failure: WeakPoint, group: Set<u16> {
+    if is_cut_off_by(failure, group, after.map) { after.splits_no_block(group, failure) }
+  } by {
+    prove is_cut_off_by(failure, group, before.map)
+    prove every block in 0..after.places.size { after.holds_together(block, group, failure) } by {
+      prove before.holds_together(block, group, failure)
+    }
+  }
+}
