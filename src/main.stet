@@ -89,7 +89,21 @@ fn write_map(links: [Link], limit: u16, out: Path) -> plan.Plan {
     }
   }
 
-  claim if succeeds { io.save returned _ }
+  // The frame holds the plan's map, so all that `plan.choose` claims is true of the frame.
+  claim before io.save(_, bytes, _) {
+    any plan.choose(given, given_limit) returned chosen {
+      given == links and given_limit == limit and frame.holds(bytes, chosen.map)
+    }
+  }
+
+  claim if succeeds {
+    any io.save(_, bytes, _) returned _ { frame.holds(bytes, result.map) }
+  }
+
+  claim if succeeds {
+    result.omitted == links.filter(link => not result.map.has(link))
+  }
+
   claim io.save called or plan.no_connected_map_fits(links, limit)
 
   chosen = plan.choose(links, limit) catch e { fail refusal(e, limit) }
@@ -137,6 +151,15 @@ fn refusal(too_small: plan.TooSmall, limit: u16) -> Failure {
 }
 
 fn run_write(survey_path: Path, limit: u16, out: Path) {
+  // The report is about the frame that was saved, and a run that succeeds has printed it.
+  claim before report.describe(surveyed, chosen, _) {
+    any write_map(links, _, _) returned saved { links == surveyed.links and saved == chosen }
+  }
+
+  claim if succeeds {
+    any report.describe(_, _, _) returned text { io.printed() == text.bytes }
+  }
+
   surveyed = read_survey(survey_path)
   is_overwriting = io.is_same_file(survey_path, out) catch e {
     fail Failure { trouble: :lost_output, message: "{e}" }

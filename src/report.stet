@@ -13,6 +13,8 @@ const max_named = 3
 pub fn describe(survey: Survey, plan: Plan, old_map: [Link]) -> Text {
   proved require network.repeats_no_pair(plan.map) and network.repeats_no_pair(old_map)
   proved require every link in plan.omitted { not plan.map.has(link) }
+  claim omissions.calls.size == 1
+  claim any omissions(_, given) returned text { given == plan and result.ends_with(text) }
 
   spare_count = plan.map.size - plan.skeleton.size - plan.bypasses.size
   var text = "Wrote {frame.size_for(plan.map.size)} bytes: "
@@ -43,19 +45,29 @@ fn omissions(survey: Survey, plan: Plan) -> Text {
   proved require network.repeats_no_pair(plan.map)
   proved require every link in plan.omitted { not plan.map.has(link) }
 
+  // Each omitted link gets one entry, in order, which is written from just what it would bypass.
+  claim omission.calls.size == plan.omitted.size
+  claim before omission(_, link, bypassed) {
+    plan.omitted.get(omission.calls.size) == link
+      and weak_points.are_bypassed(bypassed, link, plan.map)
+  }
+
   if plan.omitted.is_empty() { return "Nothing was left out.\n" }
 
   var text = "The frame is full, which leaves out {plan.omitted.size.with_noun("link")}:\n"
   var weak = WeakPoints.of(plan.map)
-  for link in plan.omitted {
-    text.add("{link.a}-{link.b}, {survey.name(link.a)} to {survey.name(link.b)}, ")
-    text.add("quality {link.quality}\n  {reason(survey, weak.bypassed_by(link))}\n")
-  }
-
+  for link in plan.omitted { text.add(omission(survey, link, weak.bypassed_by(link))) }
   text
 }
 
+fn omission(survey: Survey, link: Link, bypassed: [WeakPoint]) -> Text {
+  names = "{survey.name(link.a)} to {survey.name(link.b)}"
+  "{link.a}-{link.b}, {names}, quality {link.quality}\n  {reason(survey, bypassed)}\n"
+}
+
 fn reason(survey: Survey, bypassed: [WeakPoint]) -> Text {
+  claim result.starts_with(if bypassed.is_empty() { "Spare:" } else { "No room:" })
+
   if bypassed.is_empty() {
     return "Spare: no single failure separates its ends in this map."
   }
