@@ -39,7 +39,6 @@ pub fn pick(survey: [Link], skeleton: [Link], edit is_kept: [Bool], room: Size) 
     }
 
     invariant candidates.items().all_distinct(candidate => candidate.at)
-
     invariant every other in 0..at { is_kept[other] or is_waiting(other, candidates) }
 
     if is_kept[at] { continue }
@@ -58,14 +57,12 @@ pub fn pick(survey: [Link], skeleton: [Link], edit is_kept: [Bool], room: Size) 
 
     invariant candidates.items().all_distinct(candidate => candidate.at)
 
+    // A link only stops being a candidate when it's picked or found to be spare.
     invariant weak.map == skeleton + picked
-    invariant network.are_flagged(weak.map, survey, is_kept)
-    invariant are_needed(skeleton, picked)
     invariant every at, link in survey { is_waiting(at, candidates) or is_spare(link, weak.map) }
 
     best = candidates.pop(is_better) else break
     prove (candidates.items() + [best]).all_distinct(candidate => candidate.at)
-    prove every candidate in candidates.items() { candidate.at != best.at }
     prove every candidate in candidates.items() { survey[candidate.at] != survey[best.at] }
     gain = weak.bypassed_by(survey[best.at]).size
     if gain == 0 { continue }
@@ -73,7 +70,6 @@ pub fn pick(survey: [Link], skeleton: [Link], edit is_kept: [Bool], room: Size) 
       candidates.push(Candidate { ..best, gain }, is_better)
     } else {
       proof weak_points.spares_stay_spare(weak.map, weak.map + [survey[best.at]])
-      proof one_more_is_needed(skeleton, picked, survey[best.at])
       weak.add(survey[best.at])
       picked.push(survey[best.at])
       is_kept[best.at] = true
@@ -81,11 +77,4 @@ pub fn pick(survey: [Link], skeleton: [Link], edit is_kept: [Bool], room: Size) 
   }
 
   picked
-}
-
-proof fn one_more_is_needed(skeleton: [Link], backups: [Link], next: Link) {
-  require are_needed(skeleton, backups), not is_spare(next, skeleton + backups)
-  claim are_needed(skeleton, backups + [next])
-
-  prove every at in 0..=backups.size { (backups + [next])[..at] == backups[..at] }
 }

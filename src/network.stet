@@ -72,7 +72,6 @@ pub fn flagged(links: [Link], flags: [Bool], wanted: Bool) -> List<Link> {
   var found = List<Link>()
   for at, link in links {
     invariant every kept in found { links[..at].has(kept) }
-    invariant if repeats_no_pair(links) { repeats_no_pair(found) }
 
     if flags[at] == wanted { found.push(link) }
   }

@@ -31,6 +31,7 @@ pub fn find(links: [Link]) -> List<Bool> {
       if no_flagged_link_leaves(group, links, is_chosen) { splits_no_part(group, parts) }
     }
 
+    // `tree` has the chosen links, and each of them made one part fewer.
     invariant every node: Int { parts.smallest_in_set(node) == part_of(tree, node) }
     invariant part_count(tree) == node_count - tree.size
     invariant is_chosen.count(flag => flag) <= tree.size

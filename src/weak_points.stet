@@ -52,7 +52,8 @@ type Place { node: u16, uplink: Uplink? }
 type Uplink { parent: Size, link: Link, is_bypassed: Bool = false }
 
 // `blocks` groups the places whose uplinks are in one block. A block goes by its lowest number,
-// so that place's parent is where the block meets the ones above it.
+// so that place's parent is where the block meets the ones above it. For proofs, `block_of` is a
+// plain copy of `blocks`, and `map` has all the links so far.
 pub type WeakPoints {
   places: List<Place> = [],
   place_of: Map<u16, Size> = Map(),
@@ -62,8 +63,8 @@ pub type WeakPoints {
 }
   claim every place: Int { @blocks.smallest_in_set(place) == @tree().block(place) }
   claim @tree().is_well_formed()
-  claim @tree().has_solid_blocks()
-  claim @tree().has_links_in_blocks()
+  claim @tree().has_solid_blocks()     // No single failure splits a block.
+  claim @tree().has_links_in_blocks()  // No link leads around one.
 
 pub fn WeakPoints.of(map: [Link]) -> WeakPoints {
   proved require network.repeats_no_pair(map)
@@ -134,8 +135,6 @@ fn WeakPoints.visit(edit self, node: u16, uplink: Uplink?) {
   @map = proof_only(if uplink is some(up) { @map + [up.link] } else { @map })
   @place_of[node] = @places.size
   @places.push(Place { node, uplink })
-  prove is_visit(before, Place { node, uplink }, @tree())
-  proof visiting_keeps_the_form(before, Place { node, uplink }, @tree())
   proof visiting_keeps_blocks_solid(before, Place { node, uplink }, @tree())
   proof visiting_keeps_links_in_blocks(before, Place { node, uplink }, @tree())
 }
@@ -160,6 +159,7 @@ fn WeakPoints.route_between(edit self, link: Link) -> Route {
   var ends = [@place_of_node(link.a), @place_of_node(link.b)]
   var halves = [Route {}, Route {}]
   while ends[0] != ends[1] {
+    // The two halves so far, with the route between `ends`, make up the whole route.
     invariant tree.has(ends[0]) and tree.has(ends[1])
     invariant every place: Int { @blocks.smallest_in_set(place) == tree.block(place) }
     invariant tree.meet(a, b) == tree.meet(ends[0], ends[1])
@@ -250,9 +250,5 @@ pub proof fn spares_stay_spare(map: [Link], larger: [Link]) {
   require every link in map { larger.has(link) }
   claim every link: Link {
     if is_spare(link, map) or larger.has(link) { is_spare(link, larger) }
-  }
-
-  prove every point: WeakPoint, group: Set<u16> {
-    if is_cut_off_by(point, group, larger) { is_cut_off_by(point, group, map) }
   }
 }

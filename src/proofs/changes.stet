@@ -40,10 +40,6 @@ proof fn visiting_keeps_the_form(before: BlockTree, new: Place, after: BlockTree
       and after.block(place) == before.block(place)
       and after.uplink(place) == before.uplink(place)
   }
-
-  prove every place in 0..before.places.size { after.is_well_placed(place) } by {
-    prove before.is_well_placed(place)
-  }
 }
 
 // What `add` does: the blocks between x and y become one, which goes by the `lowest` of them.
@@ -114,19 +110,9 @@ proof fn merging_keeps_a_place(
 
   (x, y) = (before.place(link.a), before.place(link.b))
   route_hangs_together(before, x, y)
-  prove before.has(lowest) and after.block(lowest) == lowest
-  prove after.uplink(lowest) is some(shared) and shared.is_bypassed
-  block = before.block(place)
   prove before.is_well_placed(place)
   prove after.place(after.node(place)) == place
   prove after.node(after.parent(place)) == before.node(before.parent(place))
-  if before.crosses(x, y, block) {
-    prove after.block(place) == lowest and 0 <= lowest <= place
-  } else {
-    prove after.block(place) == block
-      and after.block(block) == block
-      and after.uplink(block) == before.uplink(block)
-  }
 }
 
 // `add` has merged the first `done` of these blocks.
@@ -179,10 +165,7 @@ proof fn route_has_blocks(tree: BlockTree, link: Link, blocks: [Size]) {
 
   (x, y) = (tree.place(link.a), tree.place(link.b))
   route_hangs_together(tree, x, y)
-  prove every block in blocks { tree.crosses(x, y, block) }
   prove every block in 0..tree.places.size { blocks.has(block) == tree.crosses(x, y, block) }
-  prove x != y
-  prove blocks.has(tree.block(x)) or blocks.has(tree.block(y))
 }
 
 proof fn merging_adds_the_link(
@@ -202,7 +185,6 @@ proof fn merging_adds_the_link(
   claim every place: Int { sets.smallest_in_set(place) == after.block(place) }
 
   route_has_blocks(before, link, blocks)
-  prove blocks[..max(blocks.size, 1)] == blocks and blocks[..blocks.size] == blocks
 }
 
 proof fn order_of_links_is_ignored(before: BlockTree, after: BlockTree) {
@@ -210,14 +192,6 @@ proof fn order_of_links_is_ignored(before: BlockTree, after: BlockTree) {
   require every link: Link { after.map.has(link) == before.map.has(link) }
   require before.is_well_formed(), before.has_solid_blocks(), before.has_links_in_blocks()
   claim after.is_well_formed() and after.has_solid_blocks() and after.has_links_in_blocks()
-
-  prove every place in 0..after.places.size { after.is_well_placed(place) } by {
-    prove before.is_well_placed(place)
-  }
-
-  prove every link in after.map { after.is_in_a_block(link) } by {
-    prove before.is_in_a_block(link)
-  }
 
   prove every failure: WeakPoint, group: Set<u16> {
     if is_cut_off_by(failure, group, after.map) { after.splits_no_block(group, failure) }

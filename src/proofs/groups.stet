@@ -8,11 +8,7 @@ fn set_of(nodes: [u16]) -> Set<u16> {
   claim terminates
 
   var set = Set<u16>()
-  for at, node in nodes {
-    invariant set.size <= at
-
-    set.add(node)
-  }
+  for node in nodes { set.add(node) }
 
   set
 }

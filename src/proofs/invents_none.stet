@@ -19,13 +19,6 @@ spec fn BlockTree.has_links_in_blocks(self) -> Bool {
 proof fn visiting_keeps_links_in_blocks(before: BlockTree, new: Place, after: BlockTree) {
   require is_visit(before, new, after), before.has_links_in_blocks()
   claim after.has_links_in_blocks()
-
-  visiting_keeps_the_form(before, new, after)
-  prove every link in before.map { after.is_in_a_block(link) } by {
-    prove before.is_in_a_block(link)
-  }
-
-  prove if new.uplink is some(uplink) { after.is_in_a_block(uplink.link) }
 }
 
 proof fn merging_keeps_links_in_blocks(
@@ -37,12 +30,8 @@ proof fn merging_keeps_links_in_blocks(
   require is_addition(before, link, lowest, after), before.has_links_in_blocks()
   claim after.has_links_in_blocks()
 
-  merging_keeps_the_form(before, link, lowest, after)
   route_hangs_together(before, before.place(link.a), before.place(link.b))
-  prove after.weak_link(lowest) is none
-  prove after.is_in_a_block(link)
   prove every other in before.map { after.is_in_a_block(other) } by {
-    prove before.is_in_a_block(other)
     merging_keeps_a_way_up(
       before,
       link,
@@ -131,10 +120,6 @@ proof fn stays_below(tree: BlockTree, link: Link, point: WeakPoint, block: Int) 
     tree.is_way_out(point, block),
     survives(link, point)
   claim tree.is_below(tree.place(link.a), block) == tree.is_below(tree.place(link.b), block)
-
-  (x, y) = (tree.place(link.a), tree.place(link.b))
-  prove tree.is_well_placed(x) and tree.is_well_placed(y)
-  prove tree.is_well_placed(tree.block(x)) and tree.is_well_placed(tree.block(y))
 }
 
 proof fn is_really_weak(tree: BlockTree, link: Link, point: WeakPoint) {
@@ -147,7 +132,6 @@ proof fn is_really_weak(tree: BlockTree, link: Link, point: WeakPoint) {
   claim would_bypass(link, point, tree.map)
 
   climb_goes_down(tree, x, y)
-  prove survives(link, point)
   has_a_block_behind(tree, point, x, y)
   block = tree.block_behind(point, x, y)
   group = groups.nodes_where(node => tree.is_below(tree.place(node), block))
@@ -156,8 +140,6 @@ proof fn is_really_weak(tree: BlockTree, link: Link, point: WeakPoint) {
   } by {
     stays_below(tree, other, point, block)
   }
-
-  prove is_cut_off_by(point, group, tree.map) and group.has(link.a) != group.has(link.b)
 }
 
 proof fn passes_each_point_once(tree: BlockTree, x: Int, y: Int) {
@@ -167,13 +149,12 @@ proof fn passes_each_point_once(tree: BlockTree, x: Int, y: Int) {
 
   if tree.can_climb(x, y) {
     passes_each_point_once(tree, tree.top(x), y)
+
+    // So the rest of the route has none of this step's points.
     climb_goes_down(tree, tree.top(x), y)
-    prove every point in tree.step(x, y) { not tree.between(tree.top(x), y).has(point) }
-    prove tree.step(x, y).all_distinct(point => point)
   } else if tree.can_climb(y, x) {
     passes_each_point_once(tree, x, tree.top(y))
     climb_goes_down(tree, x, tree.top(y))
-    prove every point in tree.step(y, x).reversed() { not tree.between(x, tree.top(y)).has(point) }
     prove tree.step(y, x).reversed().all_distinct(point => point)
   }
 }

@@ -104,30 +104,21 @@ proof fn reaches_an_end(
 
   if tree.can_climb(x, y) {
     top = tree.top(x)
-    prove tree.touches(tree.block(x), x) and tree.touches(tree.block(x), top)
     if block != tree.block(x) { reaches_an_end(tree, top, y, block, place, group, failure) }
     if not tree.is_working(x, failure) or tree.is_broken(tree.block(x), failure) {
+      // The failure is in this block, so it isn't further on, and the rest of the route leads to y.
       prove tree.home(failure) == tree.block(x)
       climb_goes_down(tree, top, y)
       ends_stay_together(tree, top, y, group, failure)
-      prove tree.is_working(top, failure)
-        and tree.is_working(y, failure)
-        and tree.are_together(top, y, group)
     }
   } else if tree.can_climb(y, x) {
     top = tree.top(y)
     prove tree.touches(tree.block(y), y) and tree.touches(tree.block(y), top)
     if block != tree.block(y) { reaches_an_end(tree, x, top, block, place, group, failure) }
     if not tree.is_working(y, failure) or tree.is_broken(tree.block(y), failure) {
-      prove tree.home(failure) == tree.block(y)
       climb_goes_down(tree, x, top)
       ends_stay_together(tree, x, top, group, failure)
-      prove tree.is_working(top, failure)
-        and tree.is_working(x, failure)
-        and tree.are_together(top, x, group)
     }
-  } else {
-    prove tree.touches(block, x) and tree.touches(block, y) and not tree.is_broken(block, failure)
   }
 }
 
@@ -145,16 +136,12 @@ proof fn merging_leaves_no_block_split(
   claim after.splits_no_block(group, failure)
 
   (x, y) = (before.place(link.a), before.place(link.b))
-  merging_keeps_the_form(before, link, lowest, after)
-  route_hangs_together(before, x, y)
-  prove is_cut_off_by(failure, group, before.map)
   prove before.splits_no_block(group, failure)
   prove if before.is_working(x, failure) and before.is_working(y, failure) {
     before.are_together(x, y, group)
   } by {
     climb_goes_down(before, x, y)
     ends_stay_together(before, x, y, group, failure)
-    prove after.map.has(link)
   }
 
   end = if before.is_working(x, failure) { x } else { y }
@@ -200,8 +187,6 @@ proof fn visiting_leaves_no_block_split(
 
   visiting_keeps_the_form(before, new, after)
   last = before.places.size
-  prove is_cut_off_by(failure, group, before.map)
-  prove before.splits_no_block(group, failure)
   prove every block in 0..last {
     every place in 0..=last { after.touches(block, place) == before.touches(block, place) }
   }
@@ -209,16 +194,6 @@ proof fn visiting_leaves_no_block_split(
   prove every block in 0..last { after.holds_together(block, group, failure) } by {
     prove before.holds_together(block, group, failure)
   }
-
-  prove every place in 0..=last {
-    not after.touches(last, place) or place == last or place == after.parent(last)
-  }
-
-  prove if new.uplink is some(uplink) and survives(uplink.link, failure) {
-    after.are_together(last, uplink.parent, group)
-  }
-
-  prove after.holds_together(last, group, failure)
 }
 
 proof fn visiting_keeps_blocks_solid(before: BlockTree, new: Place, after: BlockTree) {

@@ -55,7 +55,6 @@ proof fn a_link_joins_two_parts_at_most(links: [Link]) {
     earlier = links[..links.size - 1]
     a_link_joins_two_parts_at_most(earlier)
     count_after_adding(earlier, last)
-    prove earlier + [last] == links
   }
 }
 
@@ -87,7 +86,6 @@ proof fn no_smaller_map_connects(tree: [Link], map: [Link], survey: [Link]) {
   }
 
   parts_lie_within(tree, map)
-  prove every node in 0..node_count { part_of(map, node) != node or part_of(tree, node) == node }
   prove part_count(map) <= part_count(tree)
   a_link_joins_two_parts_at_most(map)
 }
