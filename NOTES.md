@@ -5,6 +5,9 @@
   already speak a format, legacy/ and src/frame.stet have to change to match it.
 - "Single points of failure" is read as both kinds: one rooftop node, or one radio link. Each counts
   the same, however many homes are behind it. Should a larger village count for more?
+- A link counts as a bypass if it went around a point of failure when it was chosen. It keeps its
+  room even if later bypasses cover all that it did, so another bypass can be left out for a link
+  that the finished map could do without. Should that room be taken back? src/plan.tests has a case.
 
 ## Rules that must always hold
 1. A frame is never larger than the byte limit that I gave.

@@ -81,3 +81,24 @@ test "a bypass comes before a better link, and the best of the rest is the spare
   expect choose(survey, limit_for(4)).omitted == [fair, good]
   expect choose(survey, limit_for(5)).omitted == [fair]
 }
+
+// NOTES.md asks whether the first one's room should go to the last.
+test "a bypass keeps its room even if later ones do its job too" {
+  ends: List<(u16, u16)> = [
+    (1, 2),
+    (2, 3),
+    (3, 4),
+    (4, 5),
+    (5, 6),
+    (3, 7),
+    (2, 5),
+    (1, 4),
+    (3, 6),
+    (4, 7),
+  ]
+  survey = model.links_between(ends)
+  plan = choose(survey, limit_for(9))
+  expect plan.bypasses == survey[6..9] and plan.omitted == survey[9..]
+  expect model.needed_between(plan.map.filter(link => link != survey[6]), 2, 5).is_empty()
+  expect not model.needed_between(plan.map, 4, 7).is_empty()
+}
