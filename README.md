@@ -48,25 +48,44 @@ The exit code is 1 if the limit is too small or `read` is given a damaged frame,
 the survey or the command line or a file that can't be read, and 3 if output can't be written.
 
 ## How sure it is
-**Proved,** for whatever links were read from the survey:
-- A saved frame is never over the limit.
-- Each link in its bytes is one of the survey's, unchanged.
+**Proved,** from the text of the survey and the parsed command line to the bytes that are saved:
+- If a survey is accepted, its links are those on its `link` lines, in order. No two join the same
+  pair of nodes.
+- A frame is saved only to the `--out` file, and is never over `--limit`. `write` only reports
+  success once it's saved.
+- Each link in its bytes is one of the survey's, unchanged, and in the survey's order.
 - Nodes that are connected in the survey are connected by those links.
-- If every link fits, the limit isn't refused, and all are chosen, in the survey's order.
-- No link is left out while there's room for one more.
+- A limit is refused only if every map that keeps those nodes connected would be over it, and then
+  nothing is saved.
+- If every link fits, all are chosen. No link is left out while there's room for one more.
+- The skeleton has as few links as any connected map. Each bypass goes around a single point of
+  failure of the skeleton and the bypasses before it. If the map has any other link, then no link
+  that's left out would bypass one.
+- The omitted links are exactly the survey's links that aren't in the frame. One entry is written
+  for each, from a list of exactly the nodes and links whose failure would separate its ends in the
+  map. Its reason says "Spare" just when there are none. The rest of the wording, and that the
+  entries all reach the report, are only tested.
+
+The proofs rely on Stet's libraries, for such jobs as parsing options, reading and saving files, and
+union-find. They don't show that a run ends, or that it never panics.
 
 **Checked on every run,** by the C code in a sandbox, and it's proved that no save skips this:
 - The old decoder reads the frame back as the links that were chosen.
 - If every link fits, the bytes are the old writer's.
 
-If either check fails, the program panics and writes nothing.
+If either check fails, the program panics and writes nothing. After the save, the report also checks
+that the old writer's map is the survey's first links, and panics if it isn't.
 
 **Only tested:**
-- Against a slow model, on small networks: that a limit is refused only if no connected map fits,
-  that the skeleton has the best quality, which bypasses are chosen, that they come before spares,
-  the count of single points of failure, and the reason for each omission.
-- Reading the survey and the command line, the frame's header and checksum, the rest of the report,
-  and the C code itself.
+- Against a slow model, on networks of up to 18 nodes: that the skeleton has the best quality, that
+  each bypass and spare is the best one left, the count of single points of failure, and each
+  omission's text, with the points that it names and their order.
+- That every valid survey is accepted, that its other mistakes are refused, and the nodes' names.
+- The options' names, the messages, the frame's header and checksum, the rest of the report, and
+  the `read` command.
+- The C code. The decoder is compared with beacon.h's rules on drawn bytes, including frames with a
+  right size and checksum around any contents. test/sanitized.sh runs the decoder, the old writer
+  and their glue under AddressSanitizer and UBSan, and is skipped where those don't work.
 - That a crash or a failing disk leaves the earlier frame or the new one.
 
 A survey of 10,000 nodes and 200,000 links takes under a second. Time grows with the length of the
