@@ -32,5 +32,5 @@
 - A link bypasses a node if it gives its own two ends a route around that node. A hub may need
   several bypasses before it stops being a single point of failure.
 - An omission names at most three points of failure, in order along the route, and counts the rest.
-- The report goes to standard output after the frame is saved, so `--out` should be somewhere else.
-  It can't be the survey itself.
+- The report goes to standard output after the frame is saved, so `--out` can't be standard output,
+  under any name. Nor can it be the survey itself. `/dev/null` is always allowed.

@@ -150,6 +150,24 @@ fn refusal(too_small: plan.TooSmall, limit: u16) -> Failure {
   }
 }
 
+// The frame needs a file to itself, unless it's being thrown away.
+fn check_out(out: Path, survey_path: Path) {
+  claim if fails failure { failure.trouble is not :refused }
+
+  if is_same_file(out, "/dev/null") { return }
+  if is_same_file(out, survey_path) {
+    fail Failure { trouble: :bad_input, message: "--out is the survey itself" }
+  }
+
+  if is_same_file(out, "/dev/stdout") {
+    fail Failure { trouble: :bad_input, message: "--out is standard output, where the report goes" }
+  }
+}
+
+fn is_same_file(out: Path, other: Path) -> Bool {
+  io.is_same_file(out, other) catch e { fail Failure { trouble: :lost_output, message: "{e}" } }
+}
+
 fn run_write(survey_path: Path, limit: u16, out: Path) {
   // The report is about the frame that was saved, and a run that succeeds has printed it.
   claim before report.describe(surveyed, chosen, _) {
@@ -161,14 +179,7 @@ fn run_write(survey_path: Path, limit: u16, out: Path) {
   }
 
   surveyed = read_survey(survey_path)
-  is_overwriting = io.is_same_file(survey_path, out) catch e {
-    fail Failure { trouble: :lost_output, message: "{e}" }
-  }
-
-  if is_overwriting {
-    fail Failure { trouble: :bad_input, message: "--out is the survey itself" }
-  }
-
+  check_out(out, survey_path)
   chosen = write_map(surveyed.links, limit, out)
   print(report.describe(surveyed, chosen, old_map(surveyed.links, limit)))
 }
