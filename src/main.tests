@@ -62,6 +62,13 @@ test "when everything fits, the file is the old writer's" with scenarios {
   })
 }
 
+test "a limit of 64 KiB is just more room than a frame can use" with scenarios {
+  with_tool(() => {
+    expect run_command("write town -l 65536 -o map").stderr == ""
+    expect read_file_bytes("map") == Legacy.encode(town_links, 27)
+  })
+}
+
 test "the frame and the omissions are the model's, from any survey's text" (seed: u64, offset: u8)
     with scenarios {
   links = model.any_survey(seed)
@@ -103,7 +110,7 @@ test "each other failure has its message and exit code" with scenarios {
     expect run_command("write town -l 99 -o x/map")
       == failed(3, "\"x/map\": no such file or folder")
     expect run_command("read town") == failed(1, "the old decoder refused it: it isn't a map frame")
-    expect run_command("write town -l 65536 -o map").exit_code == 2
+    expect run_command("write town -l -1 -o map").exit_code == 2
     expect scenarios.read_file("town") == town and read_file_bytes("map") is none
   })
 }
