@@ -69,6 +69,21 @@ test "a limit of 64 KiB is just more room than a frame can use" with scenarios {
   })
 }
 
+// The old writer's limit is a size_t. These lie around each power of two, where a narrower number
+// would be refused or would wrap.
+test "every limit that all the links fit in gets the old writer's frame" (offset: i8)
+    with scenarios {
+  with_tool(() => {
+    for bits in 8..=64 {
+      limit = i128(u64.max_value() >> (64 - bits)) + offset
+      if limit > u64.max_value() { continue }
+      io.remove("map")
+      expect run_command("write town -l {limit} -o map").stderr == ""
+      expect read_file_bytes("map") == Legacy.encode(town_links, 27)
+    }
+  })
+}
+
 test "the frame and the omissions are the model's, from any survey's text" (seed: u64, offset: u8)
     with scenarios {
   links = model.any_survey(seed)
