@@ -42,7 +42,8 @@ tmp/main.foreign beside it.
 
 A survey has lines of `node NUMBER NAME` and `link NODE NODE QUALITY`, and `#` starts a comment. A
 node's number is from 0 to 65535, and a link's quality from 1 to 100. A frame takes 7 bytes, and 5
-more for each link, up to 65,535 in all. legacy/beacon.h has its layout.
+more for each link, up to 65,535 in all, so a larger limit counts as that. legacy/beacon.h has its
+layout.
 
 The exit code is 1 if the limit is too small or `read` is given a damaged frame, 2 for a mistake in
 the survey or the command line or a file that can't be read, and 3 if output can't be written.

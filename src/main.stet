@@ -16,7 +16,7 @@ type Command =
   | read(frame: cli.File)                  // list a frame's links, as the old decoder reads them
 
 data WriteOptions {
-  limit: u16,     // the most bytes that the frame may take
+  limit: u64,     // the most bytes that the frame may take
   out: cli.File,  // where to write the frame
 }
 
@@ -35,12 +35,12 @@ type Failure { trouble: Trouble, message: Text }
 claim never uses files except [files.read, io.save]
 claim never uses io.save except [write_map]
 
-// It's given the command line's limit and file, and the links in the text of the survey named
-// there.
+// It's given the command line's limit, up to the most that beacon.h allows, and its file, and the
+// links in the text of the survey named there.
 claim before write_map(links, limit, out) {
   any cli.read<Command>(_, _, _, _, _) returned command {
     command is :write(file, options)
-      and limit == options.limit
+      and limit == min(options.limit, 65_535)
       and out == options.out.path()
       and any io.read(path, _) returned contents {
         path == file.path() and survey.lists(contents, links)
@@ -209,7 +209,11 @@ fn main() -> u8 {
   command = cli.read<Command>("meshmap") catch e { return cli.report(e) }
   {
     match command {
-      :write(file, options) => run_write(file.path(), options.limit, options.out.path())
+      :write(file, options) => {
+        // As with the old writer, room beyond the largest frame just goes unused.
+        limit = u16(min(options.limit, frame.max_bytes))
+        run_write(file.path(), limit, options.out.path())
+      }
       :read(file) => run_read(file.path())
     }
   } catch failure {

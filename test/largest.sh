@@ -34,3 +34,10 @@ code=0
 test "$code" = 1
 test ! -e refused
 grep -q 'no frame can be over 65535' message
+
+# A larger limit makes no larger frame.
+code=0
+"$PROGRAM" write survey --limit 100000 --out refused 2> message || code=$?
+test "$code" = 1
+test ! -e refused
+grep -q 'no frame can be over 65535' message
