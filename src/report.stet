@@ -61,6 +61,8 @@ fn omissions(survey: Survey, plan: Plan) -> Text {
 }
 
 fn omission(survey: Survey, link: Link, bypassed: [WeakPoint]) -> Text {
+  claim any reason(_, given) returned text { given == bypassed and result.ends_with(text + "\n") }
+
   names = "{survey.name(link.a)} to {survey.name(link.b)}"
   "{link.a}-{link.b}, {names}, quality {link.quality}\n  {reason(survey, bypassed)}\n"
 }
