@@ -5,9 +5,17 @@
   already speak a format, legacy/ and src/frame.stet have to change to match it.
 - "Single points of failure" is read as both kinds: one rooftop node, or one radio link. Each counts
   the same, however many homes are behind it. Should a larger village count for more?
-- A link counts as a bypass if it went around a point of failure when it was chosen. It keeps its
-  room even if later bypasses cover all that it did, so another bypass can be left out for a link
-  that the finished map could do without. Should that room be taken back? src/plan.tests has a case.
+- Should room be taken back from a link that the finished map could do without? Today a link keeps
+  its room once it's chosen, even if later bypasses do its whole job and another bypass is left out.
+  That's rare for a bypass, but happens to a skeleton link in about half of the made-up village
+  surveys whose limit leaves a bypass out. Swapping such links would remove about 4 in 10 of those
+  maps' points of failure, but the map would lose some of its best links.
+- Should the skeleton be chosen for quality, as it is, or for the loops that it leaves room for?
+  With a square whose diagonal is its best link, and room for four, the map has two points of
+  failure, where the four sides would have none. src/plan.tests has a case for both questions.
+- Should a survey have to mark its end? One that's cut short is often still valid, and so is an
+  empty one, as from a pipe whose writer failed. Its map then replaces the earlier frame, with exit
+  code 0, and only the report's counts show it.
 
 ## Rules that must always hold
 1. A frame is never larger than the byte limit that I gave.
@@ -17,13 +25,16 @@
 4. When every link fits, the frame is byte for byte what the old writer makes.
 5. No frame is written unless the old decoder reads it back as the links that were chosen.
 6. No room goes to a spare link while a link that would bypass a single point of failure is left out.
+   A link is a skeleton link, a bypass or a spare by what it did when it was chosen.
 7. Every link that's left out is listed, with a reason that's true.
 
 ## Other rules
 - A link works in both directions. A survey that lists a pair of nodes twice is refused, since a
   link that was measured from both ends would pass for its own backup.
 - A node has to be listed above its links, so that a mistyped number is refused.
-- A survey has to be UTF-8, with no control characters but tabs and line endings.
+- A survey has to be UTF-8, with no control characters but tabs and line endings, and no marks that
+  change the direction of text.
+- `#` starts a comment even inside a name, so `Bloc #1` is named `Bloc`.
 - A survey may be in several parts, or have no links. Each part stays connected within itself.
 - A frame holds only links, so a node that has none isn't in it. The report counts it as a part.
 - Between bypasses of as many points of failure, the better quality wins. Any tie after that goes to

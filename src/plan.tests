@@ -102,3 +102,12 @@ test "a bypass keeps its room even if later ones do its job too" {
   expect model.needed_between(plan.map.filter(link => link != survey[6]), 2, 5).is_empty()
   expect not model.needed_between(plan.map, 4, 7).is_empty()
 }
+
+// NOTES.md asks whether the diagonal's room should go to the fourth side.
+test "a skeleton link keeps its room even if the map would be sturdier without it" {
+  sides = model.links_between([(1, 2), (2, 3), (3, 4), (4, 1)])
+  diagonal = Link { a: 1, b: 3, quality: 99 }
+  plan = choose(sides + [diagonal], limit_for(4))
+  expect plan.skeleton.has(diagonal) and plan.omitted == [sides[3]]
+  expect model.weak_point_count(plan.map) == 2 and model.weak_point_count(sides) == 0
+}
