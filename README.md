@@ -9,7 +9,8 @@ writes the same format, but chooses its links in this order:
    are the nodes and links whose loss alone would split the map.
 3. **Spares:** the best of the rest.
 
-The choice of bypasses is greedy, so another map of the same size may have fewer points of failure.
+A link that's been chosen is never taken back, even if later ones do its job. So another map of the
+same size often has fewer points of failure, and the old writer's may be one.
 
 ## Running it
 Build it with `stet build`, which needs a C compiler. The program is tmp/main, and needs the folder
@@ -59,9 +60,8 @@ the survey or the command line or a file that can't be read, and 3 if output can
 - A limit is refused only if every map that keeps those nodes connected would be over it, and then
   nothing is saved.
 - If every link fits, all are chosen. No link is left out while there's room for one more.
-- The skeleton has as few links as any connected map. Each bypass goes around a single point of
-  failure of the skeleton and the bypasses before it. If the map has any other link, then no link
-  that's left out would bypass one.
+- The skeleton has as few links as any connected map. Each bypass went around a single point of
+  failure when it was chosen. Spares get room only if no link that's left out would bypass one.
 - The omitted links are exactly the survey's links that aren't in the frame. One entry is written
   for each, from a list of exactly the nodes and links whose failure would separate its ends in the
   map. Its reason says "Spare" just when there are none. The rest of the wording, and that the
@@ -82,12 +82,14 @@ that the old writer's map is the survey's first links, and panics if it isn't.
   each bypass and spare is the best one left, the count of single points of failure, and each
   omission's text, with the points that it names and their order.
 - That every valid survey is accepted, that its other mistakes are refused, and the nodes' names.
-- The options' names, the messages, the frame's header and checksum, the rest of the report, and
-  the `read` command.
+- The options' names and ranges, the messages, the frame's header and checksum, the rest of the
+  report, and the `read` command.
+- That `--out` is refused if it's the survey or standard output.
 - The C code. The decoder is compared with beacon.h's rules on drawn bytes, including frames with a
   right size and checksum around any contents. test/sanitized.sh runs the decoder, the old writer
   and their glue under AddressSanitizer and UBSan, and is skipped where those don't work.
 - That a crash or a failing disk leaves the earlier frame or the new one.
 
-A survey of 10,000 nodes and 200,000 links takes under a second. Time grows with the length of the
-map's routes, so with as many links across a single chain of 13,106 nodes, it takes about 35 seconds.
+A survey of 10,000 nodes and 200,000 links usually takes under a second. Time grows with the length
+of the map's routes, so with as many links between the far ends of a single chain of 13,106 nodes,
+it takes about a minute.
