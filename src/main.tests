@@ -175,3 +175,14 @@ test "in Osona, 97 bytes leave no weak point, where the old writer cuts off vill
     ]
   })
 }
+
+test "an empty survey leaves the last good map alone" with scenarios {
+  with_tool(() => {
+    write_file("osona", osona)
+    write_file("empty", "")
+    expect run_command("write osona -l 92 -o map").exit_code == 0
+    good = read_file_bytes("map")
+    expect run_command("write empty -l 92 -o map") == failed(2, "the survey lists no nodes")
+    expect read_file_bytes("map") == good
+  })
+}

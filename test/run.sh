@@ -19,3 +19,12 @@ code=0
 test "$(wc -c < mixed)" -eq 0
 test "$code" = 2
 grep -qx 'meshmap: --out is standard output, where the report goes' message
+
+# A pipe whose writer failed looks like any other that has ended.
+cp frame good
+code=0
+false | "$PROGRAM" write /dev/stdin --limit 17 --out frame > report 2> message || code=$?
+cmp frame good
+test "$code" = 2
+test ! -s report
+grep -qx 'meshmap: the survey lists no nodes' message
