@@ -22,10 +22,21 @@ pub table Problem | message: Str {
 
 pub data BadLine { number: Int, problem: Problem }
 
-// These are the links that the text gives: one for each line that isn't blank or a node, in order.
-pub spec fn lists(contents: [u8], links: [Link]) -> Bool {
-  are_listed((contents.strip_prefix("\u{feff}") else contents).parts('\n'), links)
+spec fn lines_in(contents: [u8]) -> [[u8]] {
+  (contents.strip_prefix("\u{feff}") else contents).parts('\n')
 }
+
+pub spec fn lists_a_node(contents: [u8]) -> Bool {
+  any line in lines_in(contents) { is_node_line(line) }
+}
+
+spec fn is_node_line(line: [u8]) -> Bool {
+  words = line.cut('#').0.word_list()
+  not words.is_empty() and words[0] == "node"
+}
+
+// These are the links that the text gives: one for each line that isn't blank or a node, in order.
+pub spec fn lists(contents: [u8], links: [Link]) -> Bool { are_listed(lines_in(contents), links) }
 
 spec fn are_listed(lines: [[u8]], links: [Link]) -> Bool {
   line = lines.last() else return links.is_empty()
@@ -45,6 +56,7 @@ spec fn spells(words: [[u8]], link: Link) -> Bool {
 
 pub fn parse(contents: [u8]) -> Survey {
   claim if succeeds { lists(contents, result.links) }
+  claim if succeeds { lists_a_node(contents) }
 
   var survey = Survey {}, pairs = Set<(u16, u16)>()
   text = contents.strip_prefix("\u{feff}") else contents
