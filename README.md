@@ -46,6 +46,9 @@ node's number is from 0 to 65535, and a link's quality from 1 to 100. A frame ta
 more for each link, up to 65,535 in all, so a larger limit counts as that. legacy/beacon.h has its
 layout.
 
+A survey has to list at least one node, so that an export that failed can't wipe the map. One with
+nodes and no links is valid, and gets a 7-byte frame.
+
 The exit code is 1 if the limit is too small or `read` is given a damaged frame, 2 for a mistake in
 the survey or the command line or a file that can't be read, and 3 if output can't be written.
 
@@ -53,6 +56,7 @@ the survey or the command line or a file that can't be read, and 3 if output can
 **Proved,** from the text of the survey and the parsed command line to the bytes that are saved:
 - If a survey is accepted, its links are those on its `link` lines, in order. No two join the same
   pair of nodes.
+- No frame is saved from a survey that has no `node` line.
 - A frame is saved only to the `--out` file, and is never over `--limit`. `write` only reports
   success once it's saved.
 - Each link in its bytes is one of the survey's, unchanged, and in the survey's order.

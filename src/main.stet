@@ -64,7 +64,12 @@ fn read_survey(path: Path) -> Survey {
 
   contents = read_file(path)
   survey.parse(contents) catch e {
-    fail Failure { trouble: :bad_input, message: "line {e.number}: {e.problem.message}" }
+    message = match e {
+      survey.BadLine(line) => "line {line.number}: {line.problem.message}"
+      survey.NoNodes(_) => "the survey lists no nodes"
+    }
+
+    fail Failure { trouble: :bad_input, message }
   }
 }
 

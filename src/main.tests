@@ -186,3 +186,32 @@ test "an empty survey leaves the last good map alone" with scenarios {
     expect read_file_bytes("map") == good
   })
 }
+
+test "a survey without a node makes no file, whatever the limit" with scenarios {
+  with_tool(() => {
+    write_file("header", "\u{feff}# Exported on Monday\n\n")
+    expect run_command("write header -l {each(0, 3, 7, 65_536)} -o map")
+      == failed(2, "the survey lists no nodes")
+    expect read_file_bytes("map") is none
+  })
+}
+
+const lone_node_report = """
+  Wrote 7 bytes: 0 skeleton links, 0 bypasses and 0 spares.
+
+               links  separate parts  single points of failure
+  Survey           0               1                         0
+  This map         0               1                         0
+  Old writer       0               1                         0
+
+  Nothing was left out.
+
+  """
+
+test "a survey with a node and no links gets its 7-byte frame" with scenarios {
+  with_tool(() => {
+    write_file("alone", "\u{feff}node 1 Gurb\r\n")
+    expect run_command("write alone -l 7 -o map") == CommandResult { stdout: lone_node_report }
+    expect read_file_bytes("map") == Legacy.encode([], 7)
+  })
+}

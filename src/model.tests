@@ -49,8 +49,9 @@ pub fn any_survey(seed: u64) -> List<Link> {
   links_in_parts(seed, 18, 1 + rng.below(2)).filter(_ => rng.below(4) > 0)
 }
 
-// The survey's text, in which node 7 is named "Roof 7".
+// The survey's text, in which node 7 is named "Roof 7". It needs a node even if it has no links.
 pub fn text_of(links: [Link]) -> Text {
+  if links.is_empty() { return "node 0 Roof 0\n" }
   var text = ""
   for node in nodes_of(links) { text.add("node {node} Roof {node}\n") }
   for link in links { text.add("link {link.a} {link.b} {link.quality}\n") }

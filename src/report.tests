@@ -57,7 +57,7 @@ test "once the loop is closed, what's left out is spare" {
     """
 }
 
-expect report_for(each(street, ""), 6).ends_with("\n\nNothing was left out.\n")
+expect report_for(each(street, "node 1 Mas\n"), 6).ends_with("\n\nNothing was left out.\n")
 
 test "every omitted link is listed, with a reason that's true" (seed: u64, extra: u8) {
   links = model.any_survey(seed)

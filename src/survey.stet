@@ -21,6 +21,7 @@ pub table Problem | message: Str {
 }
 
 pub data BadLine { number: Int, problem: Problem }
+pub data NoNodes {}
 
 spec fn lines_in(contents: [u8]) -> [[u8]] {
   (contents.strip_prefix("\u{feff}") else contents).parts('\n')
@@ -57,6 +58,7 @@ spec fn spells(words: [[u8]], link: Link) -> Bool {
 pub fn parse(contents: [u8]) -> Survey {
   claim if succeeds { lists(contents, result.links) }
   claim if succeeds { lists_a_node(contents) }
+  claim if fails NoNodes(_) { not lists_a_node(contents) }
 
   var survey = Survey {}, pairs = Set<(u16, u16)>()
   text = contents.strip_prefix("\u{feff}") else contents
@@ -64,10 +66,12 @@ pub fn parse(contents: [u8]) -> Survey {
   for index, line in lines {
     invariant are_listed(lines[..index], survey.links)
     invariant has_pairs_of(pairs, survey.links)
+    invariant survey.names.is_empty() == every above in lines[..index] { not is_node_line(above) }
 
     survey.add_line(line, edit pairs) catch problem { fail BadLine { number: index + 1, problem } }
   }
 
+  if survey.names.is_empty() { fail NoNodes {} }
   survey
 }
 

@@ -12,7 +12,14 @@ test "comments, blank lines, tabs, CR LF and a byte-order mark are allowed" {
   expect survey.name(0) == "Santa Eugènia" and survey.name(65_535) == "Vic"
 }
 
-expect parse("").links.is_empty()
+test "blank lines and comments don't make a survey" {
+  text = each("", "\u{feff}") + each("", "\n", " \t\r\n\n", "# node 1 Gurb\n#\r\n")
+  expect parse(text) fails NoNodes {}
+}
+
+test "another mistake is reported before the lack of nodes" {
+  expect parse("# Osona\nlink 1 2 50\n") fails BadLine { number: 2, problem: :unknown_node }
+}
 
 table Mistake   | line: Str                       | problem: Problem {
   keyword       | "road 1 2 50"                   | :unknown_form
@@ -38,7 +45,7 @@ table Mistake   | line: Str                       | problem: Problem {
 
 test "each mistake is refused with its line" {
   mistake = each(Mistake.all)
-  _ = parse(two_nodes + mistake.line) catch e {
+  _ = parse(two_nodes + mistake.line) catch BadLine(e) {
     expect e == BadLine { number: 3, problem: mistake.problem }
     return
   }
@@ -111,6 +118,11 @@ test "a whole survey reads back as it was written" (seed: u64, first: u16) {
   var rng = random.new(seed)
   links = scattered_links(seed, first)
   text = each("", "\u{feff}") + lines_for(edit rng, links).join("")
+  if links.is_empty() {
+    expect parse(text) fails NoNodes {}
+    return
+  }
+
   survey = parse(each(text[..], text.trim_end()))
   nodes = model.nodes_of(links)
   expect survey.links == links and survey.node_count() == nodes.size
@@ -123,7 +135,7 @@ test "a pair is refused however far above it was first listed" (seed: u64, first
   again = rng.choice(links) else return
   lines = lines_for(edit rng, links)
   ends = each("{again.a} {again.b}", "{again.b} {again.a}")
-  _ = parse(lines.join("") + "link {ends} 50") catch e {
+  _ = parse(lines.join("") + "link {ends} 50") catch BadLine(e) {
     expect e == BadLine { number: lines.size + 1, problem: :repeated_link }
     return
   }
