@@ -215,3 +215,15 @@ test "a survey with a node and no links gets its 7-byte frame" with scenarios {
     expect read_file_bytes("map") == Legacy.encode([], 7)
   })
 }
+
+test "a survey that's cut in a link's quality leaves the last good map alone" with scenarios {
+  with_tool(() => {
+    nodes = "node 1 Gurb\nnode 2 Vic\nnode 3 Tona\n"
+    write_file("whole", nodes + "link 1 2 90\nlink 2 3 80\nlink 3 1 70\n")
+    write_file("cut", nodes + "link 1 2 90\nlink 2 3 80\nlink 3 1 7")
+    expect run_command("write whole -l 22 -o map").exit_code == 0
+    expect run_command("write cut -l 22 -o map")
+      == failed(2, "line 6: it has no line ending, so the survey may be cut short")
+    expect run_command("read map").stdout == "link 1 2 90\nlink 2 3 80\nlink 3 1 70\n"
+  })
+}
