@@ -36,15 +36,18 @@ claim never uses files except [files.read, io.save]
 claim never uses io.save except [write_map]
 
 // It's given the command line's limit, up to the most that beacon.h allows, and its file, and the
-// links in the text of the survey named there. That text is never one without a node, as a failed
-// export leaves.
+// links in the text of the survey named there. That text lists a node, and doesn't stop in the
+// middle of a line.
 claim before write_map(links, limit, out) {
   any cli.read<Command>(_, _, _, _, _) returned command {
     command is :write(file, options)
       and limit == min(options.limit, 65_535)
       and out == options.out.path()
       and any io.read(path, _) returned contents {
-        path == file.path() and survey.lists(contents, links) and survey.lists_a_node(contents)
+        path == file.path()
+          and survey.lists(contents, links)
+          and survey.lists_a_node(contents)
+          and contents.last() == '\n'
       }
   }
 }

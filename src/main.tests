@@ -227,3 +227,23 @@ test "a survey that's cut in a link's quality leaves the last good map alone" wi
     expect run_command("read map").stdout == "link 1 2 90\nlink 2 3 80\nlink 3 1 70\n"
   })
 }
+
+fn cut_short(line: Int) -> CommandResult {
+  failed(2, "line {line}: it has no line ending, so the survey may be cut short")
+}
+
+// Between them, these cuts fall in a byte order mark, a character, a comment, a CR LF and blanks.
+test "wherever a line is cut, no frame is made or replaced" with scenarios {
+  whole = each(osona, "\u{feff}node 1 Molí\r\nnode 2 Vic\r\n \t\r\nlink 1 2 90\r\n# End\r\n".bytes)
+  (out, limit) = each(("earlier", 999), ("map", 999), ("map", 3))
+  with_tool(() => {
+    for size in 1..whole.size {
+      cut = whole[..size]
+      if cut.ends_with("\n") or cut == "\u{feff}" { continue }
+      write_file("cut", cut)
+      expect run_command("write cut -l {limit} -o {out}")
+        == cut_short(1 + cut.count(byte => byte == '\n'))
+      expect scenarios.read_file("earlier") == "a frame" and read_file_bytes("map") is none
+    }
+  })
+}

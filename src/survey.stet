@@ -57,7 +57,7 @@ spec fn spells(words: [[u8]], link: Link) -> Bool {
 
 pub fn parse(contents: [u8]) -> Survey {
   claim if succeeds { lists(contents, result.links) }
-  claim if succeeds { lists_a_node(contents) }
+  claim if succeeds { lists_a_node(contents) and contents.last() == '\n' }
   claim if fails NoNodes(_) { not lists_a_node(contents) }
 
   var survey = Survey {}, pairs = Set<(u16, u16)>()
