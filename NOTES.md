@@ -27,7 +27,8 @@
 6. No room goes to a spare link while a link that would bypass a single point of failure is left out.
    A link is a skeleton link, a bypass or a spare by what it did when it was chosen.
 7. Every link that's left out is listed, with a reason that's true.
-8. A survey that lists no node never makes or replaces a frame.
+8. A survey that lists no node, or that stops in the middle of a line, never makes or replaces a
+   frame.
 
 ## Other rules
 - A link works in both directions. A survey that lists a pair of nodes twice is refused, since a

@@ -46,8 +46,14 @@ node's number is from 0 to 65535, and a link's quality from 1 to 100. A frame ta
 more for each link, up to 65,535 in all, so a larger limit counts as that. legacy/beacon.h has its
 layout.
 
-A survey has to list at least one node, so that an export that failed can't wipe the map. One with
-nodes and no links is valid, and gets a 7-byte frame.
+Two rules keep the last good map when an export or a copy fails. A survey that breaks either is
+refused whatever the limit, and the `--out` file is neither made nor changed.
+- **Every line ends with a line feed,** the last one too. CR LF counts, but a CR alone doesn't. If
+  the last line has none, it's reported as cut short, unless an earlier line has a mistake.
+- **At least one node is listed.** A survey with nodes and no links is valid, and gets a 7-byte frame.
+
+A survey that's cut exactly at the end of a line can't be told from a shorter one. If it lists a
+node, it's accepted, and its map replaces the earlier one.
 
 The exit code is 1 if the limit is too small or `read` is given a damaged frame, 2 for a mistake in
 the survey or the command line or a file that can't be read, and 3 if output can't be written.
@@ -56,7 +62,7 @@ the survey or the command line or a file that can't be read, and 3 if output can
 **Proved,** from the text of the survey and the parsed command line to the bytes that are saved:
 - If a survey is accepted, its links are those on its `link` lines, in order. No two join the same
   pair of nodes.
-- No frame is saved from a survey that has no `node` line.
+- No frame is saved from a survey that has no `node` line, or whose last byte isn't a line feed.
 - A frame is saved only to the `--out` file, and is never over `--limit`. `write` only reports
   success once it's saved.
 - Each link in its bytes is one of the survey's, unchanged, and in the survey's order.

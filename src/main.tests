@@ -15,6 +15,7 @@ const town = """
   link 2 3 40
   link 3 1 80
   link 3 4 60
+
   """
 
 const town_links = [
@@ -216,20 +217,40 @@ test "a survey with a node and no links gets its 7-byte frame" with scenarios {
   })
 }
 
+fn cut_short(line: Int) -> CommandResult {
+  failed(2, "line {line}: it has no line ending, so the survey may be cut short")
+}
+
+const triangle_report = """
+  Wrote 22 bytes: 2 skeleton links, 1 bypass and 0 spares.
+
+               links  separate parts  single points of failure
+  Survey           3               1                         0
+  This map         3               1                         0
+  Old writer       3               1                         0
+
+  Nothing was left out.
+
+  """
+
 test "a survey that's cut in a link's quality leaves the last good map alone" with scenarios {
   with_tool(() => {
     nodes = "node 1 Gurb\nnode 2 Vic\nnode 3 Tona\n"
     write_file("whole", nodes + "link 1 2 90\nlink 2 3 80\nlink 3 1 70\n")
     write_file("cut", nodes + "link 1 2 90\nlink 2 3 80\nlink 3 1 7")
-    expect run_command("write whole -l 22 -o map").exit_code == 0
-    expect run_command("write cut -l 22 -o map")
-      == failed(2, "line 6: it has no line ending, so the survey may be cut short")
+    expect run_command("write whole -l 22 -o map") == CommandResult { stdout: triangle_report }
+    expect run_command("write cut -l 22 -o map") == cut_short(6)
     expect run_command("read map").stdout == "link 1 2 90\nlink 2 3 80\nlink 3 1 70\n"
   })
 }
 
-fn cut_short(line: Int) -> CommandResult {
-  failed(2, "line {line}: it has no line ending, so the survey may be cut short")
+test "half a link, or half of a CR LF, is reported as a cut" with scenarios {
+  with_tool(() => {
+    write_file("half", "node 1 Gurb\nnode 2 Vic\nlink 1 2")
+    write_file("windows", "node 1 Gurb\r\nnode 2 Vic\r\nlink 1 2 90\r\n# Between villages\r")
+    expect run_command("write half -l 22 -o map") == cut_short(3)
+    expect run_command("write windows -l 22 -o map") == cut_short(4)
+  })
 }
 
 // Between them, these cuts fall in a byte order mark, a character, a comment, a CR LF and blanks.

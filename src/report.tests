@@ -13,6 +13,7 @@ const street = """
   link 3 4 90
   link 2 4 50
   link 4 1 10
+
   """
 
 fn report_for(text: Str, room: Int) -> Text {

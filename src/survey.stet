@@ -18,6 +18,7 @@ pub table Problem | message: Str {
   unknown_node    | "the link names a node that isn't listed above it"
   self_link       | "a link has to join two different nodes"
   repeated_link   | "those two nodes already have a link"
+  no_line_ending  | "it has no line ending, so the survey may be cut short"
 }
 
 pub data BadLine { number: Int, problem: Problem }
@@ -59,6 +60,9 @@ pub fn parse(contents: [u8]) -> Survey {
   claim if succeeds { lists(contents, result.links) }
   claim if succeeds { lists_a_node(contents) and contents.last() == '\n' }
   claim if fails NoNodes(_) { not lists_a_node(contents) }
+  claim if fails BadLine { number, problem: :no_line_ending } {
+    contents.last() != '\n' and number == lines_in(contents).size
+  }
 
   var survey = Survey {}, pairs = Set<(u16, u16)>()
   text = contents.strip_prefix("\u{feff}") else contents
@@ -67,6 +71,11 @@ pub fn parse(contents: [u8]) -> Survey {
     invariant are_listed(lines[..index], survey.links)
     invariant has_pairs_of(pairs, survey.links)
     invariant survey.names.is_empty() == every above in lines[..index] { not is_node_line(above) }
+
+    // This comes before the line is read, since a cut can make it look like any other mistake.
+    if index == lines.size - 1 and not line.is_empty() {
+      fail BadLine { number: index + 1, problem: :no_line_ending }
+    }
 
     survey.add_line(line, edit pairs) catch problem { fail BadLine { number: index + 1, problem } }
   }

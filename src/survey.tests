@@ -5,7 +5,7 @@ const two_nodes = "node 1 Gurb\nnode 2 Vic\n"
 
 test "comments, blank lines, tabs, CR LF and a byte-order mark are allowed" {
   survey = parse(
-    "\u{feff}# Osona\r\n\r\nnode 0  Santa\tEugènia\r\nnode 65535 Vic # new\n link 65535 0 100#ok"
+    "\u{feff}# Osona\r\n\r\nnode 0  Santa\tEugènia\r\nnode 65535 Vic # new\n link 65535 0 100#ok\n"
   )
 
   expect survey.links == [Link { a: 65_535, b: 0, quality: 100 }]
@@ -43,9 +43,9 @@ table Mistake   | line: Str                       | problem: Problem {
   lone_cr       | "# old Mac\rlink 1 2 50"        | :not_text
 }
 
-test "each mistake is refused with its line" {
+test "each mistake is refused with its line, even if a later one is cut short" {
   mistake = each(Mistake.all)
-  _ = parse(two_nodes + mistake.line) catch BadLine(e) {
+  _ = parse(two_nodes + mistake.line + each("\n", "\nlink 1 2")) catch BadLine(e) {
     expect e == BadLine { number: 3, problem: mistake.problem }
     return
   }
@@ -53,14 +53,22 @@ test "each mistake is refused with its line" {
   expect false
 }
 
+test "a last line with no line feed is cut short, whatever is on it" {
+  line = each(Mistake.all.map(mistake => mistake.line) + ["link 1 2 50", "# ok", " ", "\r"])
+  expect parse(two_nodes + line) fails BadLine { number: 3, problem: :no_line_ending }
+}
+
 test "a link can't be listed twice, in either direction" {
-  expect parse(two_nodes + "link 1 2 50\n" + each("link 1 2 60", "link 2 1 50")) fails BadLine {
+  expect parse(two_nodes + "link 1 2 50\n" + each("link 1 2 60\n", "link 2 1 50\n")) fails BadLine {
     number: 4,
     problem: :repeated_link,
   }
 }
 
-expect parse(concat(["node 1 Eug", [0xe8], "nia"])) fails BadLine { number: 1, problem: :not_text }
+expect parse(concat(["node 1 Eug", [0xe8], "nia\n"])) fails BadLine {
+  number: 1,
+  problem: :not_text,
+}
 
 test "a link reads back as it was written" (link: Link) {
   text = "node {link.a} A\nnode {link.b} B\nlink {link.a} {link.b} {link.quality}\n"
@@ -123,7 +131,8 @@ test "a whole survey reads back as it was written" (seed: u64, first: u16) {
     return
   }
 
-  survey = parse(each(text[..], text.trim_end()))
+  expect parse(text.trim_end()) fails BadLine { problem: :no_line_ending, .. }
+  survey = parse(text)
   nodes = model.nodes_of(links)
   expect survey.links == links and survey.node_count() == nodes.size
   expect nodes.all(node => survey.name(node) == "Molí {node}")
@@ -135,7 +144,7 @@ test "a pair is refused however far above it was first listed" (seed: u64, first
   again = rng.choice(links) else return
   lines = lines_for(edit rng, links)
   ends = each("{again.a} {again.b}", "{again.b} {again.a}")
-  _ = parse(lines.join("") + "link {ends} 50") catch BadLine(e) {
+  _ = parse(lines.join("") + "link {ends} 50\n") catch BadLine(e) {
     expect e == BadLine { number: lines.size + 1, problem: :repeated_link }
     return
   }
