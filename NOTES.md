@@ -1,22 +1,5 @@
 # Notes
 
-## Open questions
-- SPEC.md gives no frame format and no survey format, so both are made up here. If real nodes
-  already speak a format, legacy/ and src/frame.stet have to change to match it.
-- "Single points of failure" is read as both kinds: one rooftop node, or one radio link. Each counts
-  the same, however many homes are behind it. Should a larger village count for more?
-- Should room be taken back from a link that the finished map could do without? Today a link keeps
-  its room once it's chosen, even if later bypasses do its whole job and another bypass is left out.
-  That's rare for a bypass, but happens to a skeleton link in about half of the made-up village
-  surveys whose limit leaves a bypass out. Swapping such links would remove about 4 in 10 of those
-  maps' points of failure, but the map would lose some of its best links.
-- Should the skeleton be chosen for quality, as it is, or for the loops that it leaves room for?
-  With a square whose diagonal is its best link, and room for four, the map has two points of
-  failure, where the four sides would have none. src/plan.tests has a case for both questions.
-- Should a survey have to mark its end? One that's cut short is often still valid, and so is an
-  empty one, as from a pipe whose writer failed. Its map then replaces the earlier frame, with exit
-  code 0, and only the report's counts show it.
-
 ## Rules that must always hold
 1. A frame is never larger than the byte limit that I gave.
 2. The map never shows a link that isn't in the survey, and never alters one.
@@ -25,12 +8,18 @@
 4. When every link fits, the frame is byte for byte what the old writer makes.
 5. No frame is written unless the old decoder reads it back as the links that were chosen.
 6. No room goes to a spare link while a link that would bypass a single point of failure is left out.
-   A link is a skeleton link, a bypass or a spare by what it did when it was chosen.
+   A link is a skeleton link, a bypass or a spare by what it did when it was chosen, and its room is
+   never taken back.
 7. Every link that's left out is listed, with a reason that's true.
 8. A survey that lists no node, or that stops in the middle of a line, never makes or replaces a
    frame.
 
 ## Other rules
+- The frame and survey formats stay as they are. A survey has no end marker, since people also
+  write them by hand.
+- The skeleton is chosen for quality, and not for the loops that it leaves room for. Its links are
+  the best ones, and carry the traffic.
+- Each single point of failure, node or link, counts the same, however many homes are behind it.
 - A link works in both directions. A survey that lists a pair of nodes twice is refused, since a
   link that was measured from both ends would pass for its own backup.
 - A node has to be listed above its links, so that a mistyped number is refused.

@@ -82,7 +82,7 @@ test "a bypass comes before a better link, and the best of the rest is the spare
   expect choose(survey, limit_for(5)).omitted == [fair]
 }
 
-// NOTES.md asks whether the first one's room should go to the last.
+// The first one's room could go to the last, but room is never taken back.
 test "a bypass keeps its room even if later ones do its job too" {
   ends: List<(u16, u16)> = [
     (1, 2),
@@ -103,7 +103,7 @@ test "a bypass keeps its room even if later ones do its job too" {
   expect not model.needed_between(plan.map, 4, 7).is_empty()
 }
 
-// NOTES.md asks whether the diagonal's room should go to the fourth side.
+// The fourth side would close a loop, but the skeleton is chosen for quality.
 test "a skeleton link keeps its room even if the map would be sturdier without it" {
   sides = model.links_between([(1, 2), (2, 3), (3, 4), (4, 1)])
   diagonal = Link { a: 1, b: 3, quality: 99 }
