@@ -50,7 +50,8 @@ Two rules keep the last good map when an export or a copy fails. A survey that b
 refused whatever the limit, and the `--out` file is neither made nor changed.
 - **Every line ends with a line feed,** the last one too. CR LF counts, but a CR alone doesn't. If
   the last line has none, it's reported as cut short, unless an earlier line has a mistake.
-- **At least one node is listed.** A survey with nodes and no links is valid, and gets a 7-byte frame.
+- **At least one node is listed.** A survey with nodes and no links is valid, and gets a 7-byte
+  frame.
 
 A survey that's cut exactly at the end of a line can't be told from a shorter one. If it lists a
 node, it's accepted, and its map replaces the earlier one.
@@ -92,6 +93,8 @@ that the old writer's map is the survey's first links, and panics if it isn't.
   each bypass and spare is the best one left, the count of single points of failure, and each
   omission's text, with the points that it names and their order.
 - That every valid survey is accepted, that its other mistakes are refused, and the nodes' names.
+- That a survey with no node or no last line feed exits with 2 and prints no report, and which
+  mistake is reported first.
 - The options' names and ranges, the messages, the frame's header and checksum, the rest of the
   report, and the `read` command.
 - That `--out` is refused if it's the survey or standard output.
