@@ -38,15 +38,12 @@ pub fn pick(survey: [Link], skeleton: [Link], edit is_kept: [Bool], room: Size) 
       candidate.at < at and not is_kept[candidate.at]
     }
 
-    invariant candidates.items().all_distinct(candidate => candidate.at)
     invariant every other in 0..at { is_kept[other] or is_waiting(other, candidates) }
 
     if is_kept[at] { continue }
     gain = weak.bypassed_by(link).size
     candidates.push(Candidate { at, gain, quality: link.quality }, is_better)
   }
-
-  proof weak_points.spares_stay_spare(skeleton, skeleton)
 
   // Adding a link never raises another's gain. So if the best candidate's is still right, it's the
   // best of all, and the others needn't be looked at.

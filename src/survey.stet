@@ -69,7 +69,7 @@ pub fn parse(contents: [u8]) -> Survey {
   lines = text.split('\n').list()
   for index, line in lines {
     invariant are_listed(lines[..index], survey.links)
-    invariant has_pairs_of(pairs, survey.links)
+    invariant has_pairs_of(pairs, survey.links)  // So `add_line` sees every repeated link.
     invariant survey.names.is_empty() == every above in lines[..index] { not is_node_line(above) }
 
     // This comes before the line is read, since a cut can make it look like any other mistake.

@@ -111,7 +111,6 @@ proof fn merging_keeps_a_place(
   (x, y) = (before.place(link.a), before.place(link.b))
   route_hangs_together(before, x, y)
   prove before.is_well_placed(place)
-  prove after.place(after.node(place)) == place
   prove after.node(after.parent(place)) == before.node(before.parent(place))
 }
 

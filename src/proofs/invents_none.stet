@@ -155,7 +155,6 @@ proof fn passes_each_point_once(tree: BlockTree, x: Int, y: Int) {
   } else if tree.can_climb(y, x) {
     passes_each_point_once(tree, x, tree.top(y))
     climb_goes_down(tree, x, tree.top(y))
-    prove tree.step(y, x).reversed().all_distinct(point => point)
   }
 }
 

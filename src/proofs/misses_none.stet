@@ -108,7 +108,6 @@ proof fn reaches_an_end(
     if not tree.is_working(x, failure) or tree.is_broken(tree.block(x), failure) {
       // The failure is in this block, so it isn't further on, and the rest of the route leads to y.
       prove tree.home(failure) == tree.block(x)
-      climb_goes_down(tree, top, y)
       ends_stay_together(tree, top, y, group, failure)
     }
   } else if tree.can_climb(y, x) {
