@@ -13,13 +13,30 @@
 7. Every link that's left out is listed, with a reason that's true.
 8. A survey that lists no node, or that stops in the middle of a line, never makes or replaces a
    frame.
+9. With gateways, the report lists exactly the failures that cut a node off in the saved map, with
+   true counts.
+10. Rerunning with the limit that the report suggests gives the survey's exposure, and no smaller
+    limit does.
+
+Rules 1 to 8 hold with gateways or without.
 
 ## Other rules
 - The frame and survey formats stay as they are. A survey has no end marker, since people also
   write them by hand.
 - The skeleton is chosen for quality, and not for the loops that it leaves room for. Its links are
   the best ones, and carry the traffic.
-- Each single point of failure, node or link, counts the same, however many homes are behind it.
+- Without gateways, each single point of failure, node or link, counts the same, however many homes
+  are behind it. With them, a bypass goes first by how much it lowers the map's exposure, and only
+  then by its points of failure. One that lowers nothing still comes before any spare.
+- The table and the omissions count points of failure between nodes, even with gateways. So a link
+  between two gateways can be one, though losing it cuts nobody off.
+- Of several gateways that the survey doesn't list, the first on the command line is named. That
+  comes after the survey's own mistakes, and before a wrong `--out` or a limit that's too small.
+- A gateway may have no links. It isn't listed as having no route, and it serves nobody else.
+- The suggested limit is the smallest for the way that `write` chooses links. A map that's chosen
+  some other way may match the survey in fewer bytes.
+- Failures that cut off as many nodes are listed with nodes first, by number, and then links in the
+  survey's order. A list of nodes names the three lowest numbers at most, and counts the rest.
 - A link works in both directions. A survey that lists a pair of nodes twice is refused, since a
   link that was measured from both ends would pass for its own backup.
 - A node has to be listed above its links, so that a mistyped number is refused.
