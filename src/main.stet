@@ -1,4 +1,4 @@
-// meshmap write SURVEY --limit BYTES --out FRAME
+// meshmap write SURVEY --limit BYTES --out FRAME [--gateway NODE]...
 // meshmap read FRAME
 import cli
 import io
@@ -16,12 +16,28 @@ type Command =
   | read(frame: cli.File)                  // list a frame's links, as the old decoder reads them
 
 data WriteOptions {
-  limit: u64,     // the most bytes that the frame may take
-  out: cli.File,  // where to write the frame
+  limit: u64,                  // the most bytes that the frame may take
+  out: cli.File,               // where to write the frame
+  gateways: List<NodeNumber>,  // a node with an internet line
+}
+
+// A plain u16 would also take a sign, which a survey's numbers can't have.
+data NodeNumber { value: u16 }
+
+NodeNumber is Shown {
+  fn text(self) -> Text { "{@value}" }
+}
+
+NodeNumber is FromText {
+  misfit = "has to be a node's number, from 0 to 65535"
+  fn read(text: Str) -> NodeNumber? { NodeNumber { value: try u16.of(try text.parse_digits(10)) } }
 }
 
 Command is cli.Cli
-WriteOptions is cli.Cli { limit as "-l --limit BYTES", out as "-o --out FRAME" }
+
+WriteOptions is cli.Cli {
+  limit as "-l --limit BYTES", out as "-o --out FRAME", gateways as "-g --gateway NODE"
+}
 
 table Trouble | exit_code: u8 {
   refused     | 1
@@ -159,6 +175,14 @@ fn refusal(too_small: plan.TooSmall, limit: u16) -> Failure {
   }
 }
 
+fn check_gateways(gateways: [u16], surveyed: Survey) {
+  claim if fails failure { failure.trouble is :bad_input }
+
+  if gateways.first_where(node => not surveyed.has_node(node)) is some(unknown) {
+    fail Failure { trouble: :bad_input, message: "gateway {unknown} isn't in the survey" }
+  }
+}
+
 // The frame needs a file to itself, unless it's being thrown away.
 fn check_out(out: Path, survey_path: Path) {
   claim if fails failure { failure.trouble is not :refused }
@@ -177,7 +201,7 @@ fn is_same_file(out: Path, other: Path) -> Bool {
   io.is_same_file(out, other) catch e { fail Failure { trouble: :lost_output, message: "{e}" } }
 }
 
-fn run_write(survey_path: Path, limit: u16, out: Path) {
+fn run_write(survey_path: Path, limit: u16, out: Path, gateways: [u16]) {
   // The report is about the frame that was saved, and a run that succeeds has printed it.
   claim before report.describe(surveyed, chosen, _) {
     any write_map(links, _, _) returned saved { links == surveyed.links and saved == chosen }
@@ -188,6 +212,7 @@ fn run_write(survey_path: Path, limit: u16, out: Path) {
   }
 
   surveyed = read_survey(survey_path)
+  check_gateways(gateways, surveyed)
   check_out(out, survey_path)
   chosen = write_map(surveyed.links, limit, out)
   print(report.describe(surveyed, chosen, old_map(surveyed.links, limit)))
@@ -221,7 +246,7 @@ fn main() -> u8 {
       :write(file, options) => {
         // As with the old writer, room beyond the largest frame just goes unused.
         limit = u16(min(options.limit, frame.max_bytes))
-        run_write(file.path(), limit, options.out.path())
+        run_write(file.path(), limit, options.out.path(), options.gateways.map(node => node.value))
       }
       :read(file) => run_read(file.path())
     }

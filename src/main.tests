@@ -268,3 +268,29 @@ test "wherever a line is cut, no frame is made or replaced" with scenarios {
     }
   })
 }
+
+test "the first gateway that the survey doesn't list is named, whatever the limit" with scenarios {
+  with_tool(() => {
+    expect run_command("write town -l {each(12, 99)} -o earlier --gateway 1 --gateway 9 -g 5")
+      == failed(2, "gateway 9 isn't in the survey")
+    expect scenarios.read_file("earlier") == "a frame"
+  })
+}
+
+test "a mistake in the survey comes before an unknown gateway" with scenarios {
+  with_tool(() => {
+    write_file("half", "node 1 Gurb\nlink 1")
+    write_file("empty", "")
+    expect run_command("write half -l 99 -o map -g 9") == cut_short(2)
+    expect run_command("write empty -l 99 -o map -g 9") == failed(2, "the survey lists no nodes")
+  })
+}
+
+test "a gateway that isn't a node number is a command-line mistake" with scenarios {
+  with_tool(() => {
+    value = each("Mas", "65536", "65537", "-1", "+1", "-0", "1.0", "0x1", "1,2", "")
+    written = run_command("write town -l 99 -o earlier --gateway={value}")
+    expect written.exit_code == 2 and written.stdout == "" and written.stderr.contains("--gateway")
+    expect scenarios.read_file("earlier") == "a frame"
+  })
+}
