@@ -101,17 +101,17 @@ fn without_node(links: [Link], node: u16) -> List<Link> {
   links.filter(link => link.a != node and link.b != node)
 }
 
+fn without(map: [Link], failure: WeakPoint) -> List<Link> {
+  match failure {
+    :link(broken) => map.filter(link => link != broken)
+    :node(dark) => without_node(map, dark)
+  }
+}
+
 // Switches off each link and node along a route in turn, and lists those that `from` needs to reach
 // `to`. Every route passes them in the same order.
 pub fn needed_between(map: [Link], from: u16, to: u16) -> List<WeakPoint> {
-  walk(map, from, to).filter(point => {
-    working = match point {
-      :link(broken) => map.filter(link => link != broken)
-      :node(dark) => without_node(map, dark)
-    }
-
-    not has_route(working, from, to)
-  })
+  walk(map, from, to).filter(point => not has_route(without(map, point), from, to))
 }
 
 pub fn weak_point_count(map: [Link]) -> Int {
@@ -122,6 +122,36 @@ pub fn weak_point_count(map: [Link]) -> Int {
   }
 
   found.size
+}
+
+// One to three of the nodes in `text_of(links)`, perhaps with a repeat.
+pub fn any_gateways(seed: u64, links: [Link]) -> List<u16> {
+  var rng = random.new(~seed)
+  List.filled_by(1 + rng.below(3), _ => rng.choice(nodes_of(links)) else 0)
+}
+
+pub fn reached(map: [Link], gateways: [u16]) -> Set<u16> {
+  var found = Set.of(gateways)
+  while map.first_where(link => found.has(link.a) != found.has(link.b)) is some(next) {
+    found.extend([next.a, next.b])
+  }
+
+  found
+}
+
+// Every single failure: the nodes by number, and then the links in order.
+pub fn failures(map: [Link]) -> List<WeakPoint> {
+  nodes_of(map).sorted().map(node => WeakPoint.node(node)) + map.map(link => WeakPoint.link(link))
+}
+
+// The working nodes that had a route to a gateway, and now have none to a working one.
+pub fn cut_off(map: [Link], gateways: [u16], failure: WeakPoint) -> List<u16> {
+  still = reached(without(map, failure), gateways.filter(gateway => failure != :node(gateway)))
+  reached(map, gateways).keys().filter(node => failure != :node(node) and not still.has(node))
+}
+
+pub fn exposure(map: [Link], gateways: [u16]) -> Int {
+  failures(map).sum(failure => cut_off(map, gateways, failure).size)
 }
 
 // The two lines that the report should have for a link that isn't in the map.

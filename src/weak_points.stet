@@ -8,6 +8,7 @@ part proofs/block_tree, proofs/changes, proofs/misses_none, proofs/invents_none
 import graph { UnionFind }
 import ./network { Link }
 import ./proofs/groups
+import ./tally { Tally }
 
 // A node or a link whose failure alone would separate nodes that are still working.
 pub type WeakPoint = node(u16) | link(Link)
@@ -243,6 +244,31 @@ pub fn WeakPoints.count(self) -> Int {
   }
 
   weak_links + blocks_at.count(blocks => blocks > 1)
+}
+
+// The nodes that each weak point separates from `root`. The map has to be connected, and its first
+// link has to start at `root`.
+pub fn WeakPoints.separated_from(self, root: u16) -> Map<WeakPoint, Tally> {
+  if @places.first() is some(first) and first.node != root { panic("the search began elsewhere") }
+
+  // Each place in turn hands the nodes that depend on it up to the top of its block.
+  block_of = @blocks.labels(@places.size)
+  var loads = @places.map(place => Tally.of([place.node])), found = Map<WeakPoint, Tally>()
+  for at in reverse 1..@places.size {
+    uplink = @places[block_of[at]].uplink else panic("the map isn't connected")
+    load = loads[at]
+    if not uplink.is_bypassed {
+      found.get_or_insert(:link(uplink.link), Tally.of([])).add(load)
+    }
+
+    if uplink.parent != 0 {
+      found.get_or_insert(:node(@places[uplink.parent].node), Tally.of([])).add(load)
+    }
+
+    loads[uplink.parent].add(load)
+  }
+
+  found
 }
 
 // More links make no new weak point between two nodes.

@@ -1,0 +1,43 @@
+import ./model
+
+fn link(a: u16, b: u16) -> Link { Link { a, b, quality: 50 } }
+
+const street = [link(1, 2), link(2, 3), link(3, 4)]
+
+test "each failure cuts off what's behind it, and a gateway's cuts off everyone else" {
+  exposure = Exposure.of(street, [1])
+  expect exposure.cut_off_by == Map.of_pairs([
+    (WeakPoint.node(1), Tally.of([2, 3, 4])),
+    (:link(link(1, 2)), Tally.of([2, 3, 4])),
+    (:node(2), Tally.of([3, 4])),
+    (:link(link(2, 3)), Tally.of([3, 4])),
+    (:node(3), Tally.of([4])),
+    (:link(link(3, 4)), Tally.of([4])),
+  ])
+
+  expect exposure.total() == 12 and exposure.count(:node(4)) == 0
+}
+
+test "with a gateway at each end, no single failure cuts off a street" {
+  expect Exposure.of(street, [4, 1, 4]).cut_off_by.is_empty()
+}
+
+// 0 is also the number that's made up for the internet.
+test "a node that never had a route isn't cut off" {
+  expect Exposure.of(street, [each(u16(0), u16(9))]).cut_off_by.is_empty()
+  expect Exposure.of(street + [link(5, 6)], [0, 5]).total() == 2
+}
+
+test "it agrees with switching off each node and link in turn" (seed: u64) {
+  map = model.any_survey(seed)
+  gateways = model.any_gateways(seed, map)
+  var expected = Map<WeakPoint, Tally>()
+  for failure in model.failures(map) {
+    nodes = model.cut_off(map, gateways, failure)
+    if not nodes.is_empty() { expected[failure] = Tally.of(nodes) }
+  }
+
+  exposure = Exposure.of(map, gateways)
+  expect exposure.cut_off_by == expected and exposure.total() == model.exposure(map, gateways)
+  expect internet.served(map, gateways) == model.reached(map, gateways)
+}
