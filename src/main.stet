@@ -203,19 +203,19 @@ fn is_same_file(out: Path, other: Path) -> Bool {
 
 fn run_write(survey_path: Path, limit: u16, out: Path, gateways: [u16]) {
   // The report is about the frame that was saved, and a run that succeeds has printed it.
-  claim before report.describe(surveyed, chosen, _) {
+  claim before report.describe(surveyed, chosen, _, _) {
     any write_map(links, _, _) returned saved { links == surveyed.links and saved == chosen }
   }
 
   claim if succeeds {
-    any report.describe(_, _, _) returned text { io.printed() == text.bytes }
+    any report.describe(_, _, _, _) returned text { io.printed() == text.bytes }
   }
 
   surveyed = read_survey(survey_path)
   check_gateways(gateways, surveyed)
   check_out(out, survey_path)
   chosen = write_map(surveyed.links, limit, out)
-  print(report.describe(surveyed, chosen, old_map(surveyed.links, limit)))
+  print(report.describe(surveyed, chosen, old_map(surveyed.links, limit), gateways))
 }
 
 fn run_read(path: Path) {

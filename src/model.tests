@@ -154,13 +154,16 @@ pub fn exposure(map: [Link], gateways: [u16]) -> Int {
   failures(map).sum(failure => cut_off(map, gateways, failure).size)
 }
 
-// The two lines that the report should have for a link that isn't in the map.
-pub fn omission(map: [Link], link: Link) -> Text {
-  names = needed_between(map, link.a, link.b).map(point => match point {
+fn name(point: WeakPoint) -> Text {
+  match point {
     :node(node) => "node {node} (Roof {node})"
     :link(weak) => "link {weak.a}-{weak.b}"
-  })
+  }
+}
 
+// The two lines that the report should have for a link that isn't in the map.
+pub fn omission(map: [Link], link: Link) -> Text {
+  names = needed_between(map, link.a, link.b).map(point => name(point))
   reason = match names.size {
     0 => "Spare: no single failure separates its ends in this map."
     1..=3 => "No room: it would bypass {names.join(", ")}."
@@ -168,6 +171,34 @@ pub fn omission(map: [Link], link: Link) -> Text {
   }
 
   "{link.a}-{link.b}, Roof {link.a} to Roof {link.b}, quality {link.quality}\n  {reason}\n"
+}
+
+fn node_list(nodes: [u16]) -> Text {
+  names = nodes.sorted().map(node => "{node} (Roof {node})")
+  if names.size <= 3 {
+    names.join(", ")
+  } else {
+    "{names[..3].join(", ")} and {names.size - 3} more"
+  }
+}
+
+// The lines that the report should have about who has no route, and who could be cut off.
+pub fn risks(map: [Link], survey: [Link], gateways: [u16]) -> Text {
+  unserved = nodes_of(survey).filter(node => not reached(map, gateways).has(node))
+  var text = if unserved.is_empty() {
+    ""
+  } else {
+    "No route to a gateway: {node_list(unserved)}.\n"
+  }
+
+  for failure in failures(survey).sorted_by(failure => -cut_off(map, gateways, failure).size) {
+    nodes = cut_off(map, gateways, failure)
+    if nodes.is_empty() { continue }
+    text.add("Losing {name(failure)} cuts off {nodes.size} in this map, ")
+    text.add("{cut_off(survey, gateways, failure).size} in the survey.\n  {node_list(nodes)}\n")
+  }
+
+  text
 }
 
 // All of a survey's links, in the order that README.md gives them room.

@@ -1,16 +1,20 @@
-// Says what went in the frame, how it compares, and why each other link was left out.
+// Says what went in the frame, how it compares, who's at risk, and why each other link was left
+// out.
+import ./exposure { Exposure }
 import ./frame
+import ./internet
 import ./network { Link }
 import ./plan { Plan }
 import ./skeleton
 import ./survey { Survey }
+import ./tally { Tally }
 import ./weak_points { WeakPoint, WeakPoints }
 
 // A long loop can bypass thousands of weak points, so the rest are only counted.
 const max_named = 3
 
 // `old_map` is what the old writer would have sent at the same limit.
-pub fn describe(survey: Survey, plan: Plan, old_map: [Link]) -> Text {
+pub fn describe(survey: Survey, plan: Plan, old_map: [Link], gateways: [u16]) -> Text {
   proved require network.repeats_no_pair(plan.map) and network.repeats_no_pair(old_map)
   proved require every link in plan.omitted { not plan.map.has(link) }
   claim omissions.calls.size == 1
@@ -26,6 +30,7 @@ pub fn describe(survey: Survey, plan: Plan, old_map: [Link]) -> Text {
   text.add(measure("Survey", survey.links, survey.node_count()))
   text.add(measure("This map", plan.map, survey.node_count()))
   text.add(measure("Old writer", old_map, survey.node_count()))
+  if not gateways.is_empty() { text.add("\n" + risks(survey, plan, gateways)) }
   text + "\n" + omissions(survey, plan)
 }
 
@@ -39,6 +44,48 @@ fn measure(title: Str, map: [Link], node_count: Size) -> Text {
   // Each node starts as a part of its own, and each link of a skeleton joins two parts.
   parts = node_count - skeleton.find(map).count(flag => flag)
   row(title, "{map.size}", "{parts}", "{WeakPoints.of(map).count()}")
+}
+
+fn risks(survey: Survey, plan: Plan, gateways: [u16]) -> Text {
+  in_map = Exposure.of(plan.map, gateways)
+  in_survey = Exposure.of(survey.links, gateways)
+  var text = "Exposure: {in_map.total()} in this map, {in_survey.total()} in the survey.\n"
+
+  served = internet.served(survey.links, gateways)
+  unserved = Tally.of(survey.nodes().filter(node => not served.has(node)))
+  if unserved.count > 0 {
+    text.add("No route to a gateway: {node_list(survey, unserved)}.\n")
+  }
+
+  for failure in worst_first(in_map, plan.map) {
+    cut_off = in_map.cut_off_by.get(failure) else panic("it's one of the keys")
+    text.add(risk(survey, failure, cut_off, in_survey.count(failure)))
+  }
+
+  text
+}
+
+// Ties put nodes first, by number, and then links in the map's order, which is the survey's.
+fn worst_first(exposure: Exposure, map: [Link]) -> List<WeakPoint> {
+  var position_of = Map<Link, Int>()
+  for at, link in map { position_of[link] = at }
+
+  exposure.cut_off_by.keys().sorted_by(failure => match failure {
+    :node(node) => (-exposure.count(failure), 0, Int(node))
+    :link(link) =>
+      (-exposure.count(failure), 1, position_of.get(link) else panic("it's in the map"))
+  })
+}
+
+fn risk(survey: Survey, failure: WeakPoint, cut_off: Tally, count_in_survey: Size) -> Text {
+  counts = "{cut_off.count} in this map, {count_in_survey} in the survey"
+  "Losing {name(survey, failure)} cuts off {counts}.\n  {node_list(survey, cut_off)}\n"
+}
+
+fn node_list(survey: Survey, nodes: Tally) -> Text {
+  names = nodes.lowest.map(node => "{node} ({survey.name(node)})").join(", ")
+  rest = nodes.count - nodes.lowest.size
+  if rest > 0 { "{names} and {rest} more" } else { names }
 }
 
 fn omissions(survey: Survey, plan: Plan) -> Text {

@@ -16,10 +16,10 @@ const street = """
 
   """
 
-fn report_for(text: Str, room: Int) -> Text {
+fn report_for(text: Str, room: Int, gateways: [u16] = []) -> Text {
   surveyed = survey.parse(text)
   chosen = plan.choose(surveyed.links, u16(7 + 5 * room))
-  describe(surveyed, chosen, surveyed.links.first_items(room))
+  describe(surveyed, chosen, surveyed.links.first_items(room), gateways)
 }
 
 test "with room for just the skeleton, each omission names what it would have bypassed" {
@@ -66,4 +66,44 @@ test "every omitted link is listed, with a reason that's true" (seed: u64, extra
   map = plan.choose(links, u16(7 + 5 * room)).map
   expected = links.filter(link => not map.has(link)).map(link => model.omission(map, link))
   expect report_for(model.text_of(links), room).lines()[8..] == expected.join("").lines()
+}
+
+test "with a gateway, it says who has no route, and who each failure would cut off" {
+  expect report_for(street, 3, [2]).lines()[6..20]
+    == """
+
+      Exposure: 8 in this map, 3 in the survey.
+      No route to a gateway: 5 (Ermita).
+      Losing node 2 (Escola) cuts off 3 in this map, 3 in the survey.
+        1 (Campanar), 3 (Molí), 4 (Mas)
+      Losing link 2-3 cuts off 2 in this map, 0 in the survey.
+        3 (Molí), 4 (Mas)
+      Losing node 3 (Molí) cuts off 1 in this map, 0 in the survey.
+        4 (Mas)
+      Losing link 1-2 cuts off 1 in this map, 0 in the survey.
+        1 (Campanar)
+      Losing link 3-4 cuts off 1 in this map, 0 in the survey.
+        4 (Mas)
+
+
+      """.lines()
+}
+
+test "a gateway without links has a route, and gives nobody else one" {
+  expect report_for(street, 3, [5]).lines()[7..10] == [
+    "Exposure: 0 in this map, 0 in the survey.",
+    "No route to a gateway: 1 (Campanar), 2 (Escola), 3 (Molí) and 1 more.",
+    "",
+  ]
+}
+
+test "just the failures that cut a node off are listed, with true counts" (seed: u64, extra: u8) {
+  links = model.any_survey(seed)
+  gateways = model.any_gateways(seed, links)
+  room = skeleton.find(links).count(flag => flag) + Int(extra) % 5
+  map = plan.choose(links, u16(7 + 5 * room)).map
+  section = report_for(model.text_of(links), room, gateways).split_text("\n\n").list()[2].lines()
+  (in_map, in_survey) = (model.exposure(map, gateways), model.exposure(links, gateways))
+  expect section[0] == "Exposure: {in_map} in this map, {in_survey} in the survey."
+  expect section[1..] == model.risks(map, links, gateways).lines()
 }

@@ -135,6 +135,8 @@ fn parse_link(a_word: Str, b_word: Str, quality_word: Str) -> Link {
 
 pub fn Survey.node_count(self) -> Size { @names.size }
 
+pub fn Survey.nodes(self) -> List<u16> { @names.keys() }
+
 pub fn Survey.has_node(self, node: u16) -> Bool { @names.has(node) }
 
 pub fn Survey.name(self, node: u16) -> Str {
