@@ -140,6 +140,8 @@ fn WeakPoints.visit(edit self, node: u16, uplink: Uplink?) {
   proof visiting_keeps_links_in_blocks(before, Place { node, uplink }, @tree())
 }
 
+pub fn WeakPoints.place(self, node: u16) -> Size? { @place_of.get(node) }
+
 fn WeakPoints.place_of_node(self, node: u16) -> Size {
   @place_of.get(node) else panic("the link's ends aren't in the map")
 }
@@ -244,6 +246,18 @@ pub fn WeakPoints.count(self) -> Int {
   }
 
   weak_links + blocks_at.count(blocks => blocks > 1)
+}
+
+// A place's uplink. `is_weak` says that it's the only link in its block.
+pub data Branch { parent: Size, block: Size, is_weak: Bool }
+
+// Each place's uplink, in order. A place where the search began is its own parent.
+pub fn WeakPoints.branches(self) -> List<Branch> {
+  block_of = @blocks.labels(@places.size)
+  List.filled_by(@places.size, at => {
+    uplink = @places[at].uplink else return Branch { parent: at, block: at, is_weak: false }
+    Branch { parent: uplink.parent, block: block_of[at], is_weak: not uplink.is_bypassed }
+  })
 }
 
 // The nodes that each weak point separates from `root`. The map has to be connected, and its first
