@@ -51,14 +51,15 @@ type Failure { trouble: Trouble, message: Text }
 claim never uses files except [files.read, io.save]
 claim never uses io.save except [write_map]
 
-// It's given the command line's limit, up to the most that beacon.h allows, and its file, and the
-// links in the text of the survey named there. That text lists a node, and doesn't stop in the
-// middle of a line.
-claim before write_map(links, limit, out) {
+// It's given the command line's limit, up to the most that beacon.h allows, its file, its
+// gateways, and the links in the text of the survey named there. That text lists a node, and
+// doesn't stop in the middle of a line.
+claim before write_map(links, limit, out, gateways) {
   any cli.read<Command>(_, _, _, _, _) returned command {
     command is :write(file, options)
       and limit == min(options.limit, 65_535)
       and out == options.out.path()
+      and gateways == options.gateways.map(node => node.value)
       and any io.read(path, _) returned contents {
         path == file.path()
           and survey.lists(contents, links)
@@ -93,7 +94,7 @@ fn read_survey(path: Path) -> Survey {
 }
 
 // Saves the frame for this survey's links, once the old C code has agreed with it.
-fn write_map(links: [Link], limit: u16, out: Path) -> plan.Plan {
+fn write_map(links: [Link], limit: u16, out: Path, gateways: [u16]) -> plan.Plan {
   proved require network.repeats_no_pair(links)
   claim before io.save(path, bytes, _) { path == out and bytes.size <= limit }
 
@@ -116,8 +117,11 @@ fn write_map(links: [Link], limit: u16, out: Path) -> plan.Plan {
 
   // The frame holds the plan's map, so all that `plan.choose` claims is true of the frame.
   claim before io.save(_, bytes, _) {
-    any plan.choose(given, given_limit) returned chosen {
-      given == links and given_limit == limit and frame.holds(bytes, chosen.map)
+    any plan.choose(given, given_limit, given_gateways) returned chosen {
+      given == links
+        and given_limit == limit
+        and given_gateways == gateways
+        and frame.holds(bytes, chosen.map)
     }
   }
 
@@ -131,7 +135,7 @@ fn write_map(links: [Link], limit: u16, out: Path) -> plan.Plan {
 
   claim io.save called or plan.no_connected_map_fits(links, limit)
 
-  chosen = plan.choose(links, limit) catch e { fail refusal(e, limit) }
+  chosen = plan.choose(links, limit, gateways) catch e { fail refusal(e, limit) }
   bytes = frame.encode(chosen.map)
   decoded = Legacy.decode(bytes) catch damage {
     panic("the old decoder refused the new frame: {damage.message}")
@@ -203,8 +207,10 @@ fn is_same_file(out: Path, other: Path) -> Bool {
 
 fn run_write(survey_path: Path, limit: u16, out: Path, gateways: [u16]) {
   // The report is about the frame that was saved, and a run that succeeds has printed it.
-  claim before report.describe(surveyed, chosen, _, _) {
-    any write_map(links, _, _) returned saved { links == surveyed.links and saved == chosen }
+  claim before report.describe(surveyed, chosen, _, described) {
+    any write_map(links, _, _, protected) returned saved {
+      links == surveyed.links and saved == chosen and protected == described
+    }
   }
 
   claim if succeeds {
@@ -214,7 +220,7 @@ fn run_write(survey_path: Path, limit: u16, out: Path, gateways: [u16]) {
   surveyed = read_survey(survey_path)
   check_gateways(gateways, surveyed)
   check_out(out, survey_path)
-  chosen = write_map(surveyed.links, limit, out)
+  chosen = write_map(surveyed.links, limit, out, gateways)
   print(report.describe(surveyed, chosen, old_map(surveyed.links, limit), gateways))
 }
 
@@ -237,7 +243,7 @@ fn main() -> u8 {
   claim after cli.read<Command>(_, _, _, _, _) returned :write(_, _) {
     result != 1
       or (io.save never called
-        and any write_map(links, limit, _) failed { plan.no_connected_map_fits(links, limit) })
+        and any write_map(links, limit, _, _) failed { plan.no_connected_map_fits(links, limit) })
   }
 
   command = cli.read<Command>("meshmap") catch e { return cli.report(e) }

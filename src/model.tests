@@ -204,7 +204,7 @@ pub fn risks(map: [Link], survey: [Link], gateways: [u16]) -> Text {
 // All of a survey's links, in the order that README.md gives them room.
 pub data Ranking { skeleton: List<Link> = [], bypasses: List<Link> = [], spares: List<Link> = [] }
 
-pub fn rank(survey: [Link]) -> Ranking {
+pub fn rank(survey: [Link], gateways: [u16] = []) -> Ranking {
   var ranking = Ranking {}
   for link in survey.sorted_by(link => -Int(link.quality)) {
     if has_route(ranking.skeleton, link.a, link.b) {
@@ -216,15 +216,19 @@ pub fn rank(survey: [Link]) -> Ranking {
 
   loop {
     map = ranking.skeleton + ranking.bypasses
-    gains = ranking.spares.map(link => needed_between(map, link.a, link.b).size)
-    most = gains.max() else 0
-    if most == 0 { return ranking }
+    before = exposure(map, gateways)
+    gains = ranking.spares.map(link => {
+      (before - exposure(map + [link], gateways), needed_between(map, link.a, link.b).size)
+    })
+
+    most = gains.max() else (0, 0)
+    if most == (0, 0) { return ranking }
     ranking.bypasses.push(ranking.spares.remove(gains.find(most) else panic("it's the maximum")))
   }
 }
 
-pub fn best_map(survey: [Link], room: Size) -> List<Link> {
-  ranking = rank(survey)
+pub fn best_map(survey: [Link], room: Size, gateways: [u16] = []) -> List<Link> {
+  ranking = rank(survey, gateways)
   in_order = ranking.skeleton + ranking.bypasses + ranking.spares
   survey.filter(link => in_order.first_items(room).has(link))
 }

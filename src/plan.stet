@@ -1,8 +1,10 @@
 // Chooses which of the survey's links go in the map: first the skeleton, then links that bypass its
-// weak points, and then the best of the rest, as spares.
+// weak points, and then the best of the rest, as spares. Bypasses that protect routes to a gateway
+// come before the others.
 import ./bypasses
 import ./frame
 import ./network { Link, best_first, flagged }
+import ./protection
 import ./skeleton
 import ./weak_points { is_spare }
 
@@ -19,7 +21,7 @@ pub spec fn no_connected_map_fits(survey: [Link], limit: u16) -> Bool {
   }
 }
 
-pub fn choose(survey: [Link], limit: u16) -> Plan {
+pub fn choose(survey: [Link], limit: u16, gateways: [u16] = []) -> Plan {
   proved require network.repeats_no_pair(survey)
   claim if succeeds { frame.size_for(result.map.size) <= limit }
   claim if succeeds {
@@ -74,7 +76,10 @@ pub fn choose(survey: [Link], limit: u16) -> Plan {
   }
 
   prove network.keeps_connected(tree, survey)
-  backups = bypasses.pick(survey, tree, edit is_kept, room - skeleton_size)
+  protective = protection.rank(survey, tree, gateways)
+  first = keep_all(edit is_kept, survey, protective.first_items(room - skeleton_size))
+  others = bypasses.pick(survey, tree + first, edit is_kept, room - skeleton_size - first.size)
+  backups = first + others
   keep_first(edit is_kept, best_first(survey), room)
   map = flagged(survey, is_kept, true)
   prove network.are_flagged(map, survey, is_kept)
@@ -86,6 +91,12 @@ pub fn choose(survey: [Link], limit: u16) -> Plan {
   }
 
   Plan { map, omitted: flagged(survey, is_kept, false), skeleton: tree, bypasses: backups }
+}
+
+// Keeps and returns the links at these positions.
+fn keep_all(edit is_kept: [Bool], survey: [Link], wanted: [Size]) -> List<Link> {
+  for at in wanted { is_kept[at] = true }
+  wanted.map(at => survey[at])
 }
 
 // Keeps the links at these positions in turn, until `room` links are kept in all.

@@ -16,12 +16,18 @@ test "an empty survey needs room for an empty map" {
   expect choose([], 6) fails TooSmall { skeleton_size: 0 }
 }
 
+// Each test that calls this is run without gateways, and then with some.
+fn each_choice_of_gateways(seed: u64, survey: [Link]) -> List<u16> {
+  if each(false, true) { model.any_gateways(seed, survey) } else { [] }
+}
+
 test "a limit is refused only if no connecting map fits" (seed: u64) {
   survey = model.random_links(seed, 6, 7)
+  gateways = each_choice_of_gateways(seed, survey)
   fewest = model.connecting_maps(survey).map(map => map.size).min() else panic("the survey is one")
-  expect choose(survey, limit_for(fewest) - 1) fails TooSmall { .. }
+  expect choose(survey, limit_for(fewest) - 1, gateways) fails TooSmall { .. }
   for room in fewest..=survey.size {
-    plan = choose(survey, limit_for(room) + 4)
+    plan = choose(survey, limit_for(room) + 4, gateways)
     expect plan.skeleton.size == fewest and plan.map.size == room
     expect model.connects(plan.map, survey)
     expect plan.map == survey.filter(link => not plan.omitted.has(link))
@@ -40,16 +46,18 @@ test "a large survey needs a link for each node but one in each part" (seed: u64
 test "when everything fits, the bytes are the old writer's" (seed: u64, slack: u8) {
   survey = model.random_links(seed, 9, 30)
   limit = limit_for(survey.size) + slack
-  expect frame.encode(choose(survey, limit).map) == Legacy.encode(survey, limit)
+  gateways = each_choice_of_gateways(seed, survey)
+  expect frame.encode(choose(survey, limit, gateways).map) == Legacy.encode(survey, limit)
 }
 
 // This judges the maps alone: it adds room for one link at a time, and looks at what got it.
 test "no room goes to a spare link while a bypass is left out" (seed: u64) {
   survey = each(model.random_links(seed, 8, 18), model.any_survey(seed))
   fewest = model.rank(survey).skeleton.size
-  var map = choose(survey, limit_for(fewest)).map
+  gateways = each_choice_of_gateways(seed, survey)
+  var map = choose(survey, limit_for(fewest), gateways).map
   for room in fewest + 1..=survey.size {
-    larger = choose(survey, limit_for(room)).map
+    larger = choose(survey, limit_for(room), gateways).map
     added = larger.filter(link => not map.has(link))
     expect larger.size == room and added.size == 1
     if model.needed_between(map, added[0].a, added[0].b).is_empty() {
@@ -63,11 +71,12 @@ test "no room goes to a spare link while a bypass is left out" (seed: u64) {
 
 test "the plan is the model's, whatever the room" (seed: u64, extra: u8) {
   survey = model.any_survey(seed)
-  ranking = model.rank(survey)
+  gateways = each_choice_of_gateways(seed, survey)
+  ranking = model.rank(survey, gateways)
   room_left = Int(extra) % 10
   room = ranking.skeleton.size + room_left
-  plan = choose(survey, limit_for(room))
-  expect plan.map == model.best_map(survey, room)
+  plan = choose(survey, limit_for(room), gateways)
+  expect plan.map == model.best_map(survey, room, gateways)
   expect plan.skeleton == survey.filter(link => ranking.skeleton.has(link))
   expect plan.bypasses == ranking.bypasses.first_items(room_left)
 }
@@ -110,4 +119,22 @@ test "a skeleton link keeps its room even if the map would be sturdier without i
   plan = choose(sides + [diagonal], limit_for(4))
   expect plan.skeleton.has(diagonal) and plan.omitted == [sides[3]]
   expect model.weak_point_count(plan.map) == 2 and model.weak_point_count(sides) == 0
+}
+
+test "a bypass that lowers nothing comes after one that does, and before a spare" {
+  path =
+    [(1, 2), (2, 3), (3, 4), (4, 5)].map(((a, b)) => Link { a: u16(a), b: u16(b), quality: 99 })
+  lowers = Link { a: 3, b: 5, quality: 10 }
+  lowers_nothing = Link { a: 1, b: 4, quality: 20 }
+  spare = Link { a: 1, b: 3, quality: 90 }
+  survey = path + [spare, lowers_nothing, lowers]
+  plan = choose(survey, limit_for(6), [1, 4])
+  expect plan.bypasses == [lowers, lowers_nothing] and plan.omitted == [spare]
+}
+
+test "the order of the gateways and their repeats don't matter" (seed: u64, extra: u8) {
+  survey = model.any_survey(seed)
+  gateways = model.any_gateways(seed, survey)
+  limit = limit_for(model.rank(survey).skeleton.size + Int(extra) % 10)
+  expect choose(survey, limit, gateways) == choose(survey, limit, gateways.reversed() + gateways)
 }

@@ -18,7 +18,7 @@ const street = """
 
 fn report_for(text: Str, room: Int, gateways: [u16] = []) -> Text {
   surveyed = survey.parse(text)
-  chosen = plan.choose(surveyed.links, u16(7 + 5 * room))
+  chosen = plan.choose(surveyed.links, u16(7 + 5 * room), gateways)
   describe(surveyed, chosen, surveyed.links.first_items(room), gateways)
 }
 
@@ -101,7 +101,7 @@ test "just the failures that cut a node off are listed, with true counts" (seed:
   links = model.any_survey(seed)
   gateways = model.any_gateways(seed, links)
   room = skeleton.find(links).count(flag => flag) + Int(extra) % 5
-  map = plan.choose(links, u16(7 + 5 * room)).map
+  map = plan.choose(links, u16(7 + 5 * room), gateways).map
   section = report_for(model.text_of(links), room, gateways).split_text("\n\n").list()[2].lines()
   (in_map, in_survey) = (model.exposure(map, gateways), model.exposure(links, gateways))
   expect section[0] == "Exposure: {in_map} in this map, {in_survey} in the survey."
