@@ -9,8 +9,15 @@ import ./skeleton
 import ./weak_points { is_spare }
 
 // `map` and `omitted` are in the survey's order, which is how the old writer lists links.
-// `bypasses` is in the order that they were chosen. What else the map has is spare.
-pub data Plan { map: List<Link>, omitted: List<Link>, skeleton: List<Link>, bypasses: List<Link> }
+// `bypasses` is in the order that they were chosen. What else the map has is spare. With room for
+// `matching_size` links, and no fewer, the map would have the survey's exposure.
+pub data Plan {
+  map: List<Link>,
+  omitted: List<Link>,
+  skeleton: List<Link>,
+  bypasses: List<Link>,
+  matching_size: Size,
+}
 
 // The limit has no room for the skeleton.
 pub data TooSmall { skeleton_size: Size }
@@ -90,7 +97,13 @@ pub fn choose(survey: [Link], limit: u16, gateways: [u16] = []) -> Plan {
     every link in map { (tree + backups).has(link) }
   }
 
-  Plan { map, omitted: flagged(survey, is_kept, false), skeleton: tree, bypasses: backups }
+  Plan {
+    map,
+    omitted: flagged(survey, is_kept, false),
+    skeleton: tree,
+    bypasses: backups,
+    matching_size: skeleton_size + protective.size,
+  }
 }
 
 // Keeps and returns the links at these positions.

@@ -50,6 +50,7 @@ fn risks(survey: Survey, plan: Plan, gateways: [u16]) -> Text {
   in_map = Exposure.of(plan.map, gateways)
   in_survey = Exposure.of(survey.links, gateways)
   var text = "Exposure: {in_map.total()} in this map, {in_survey.total()} in the survey.\n"
+  text.add(suggestion(frame.size_for(plan.matching_size)))
 
   served = internet.served(survey.links, gateways)
   unserved = Tally.of(survey.nodes().filter(node => not served.has(node)))
@@ -63,6 +64,11 @@ fn risks(survey: Survey, plan: Plan, gateways: [u16]) -> Text {
   }
 
   text
+}
+
+fn suggestion(limit: Int) -> Text {
+  if limit > frame.max_bytes { return "No limit is enough to match the survey.\n" }
+  "A limit of {limit} is enough to match the survey.\n"
 }
 
 // Ties put nodes first, by number, and then links in the map's order, which is the survey's.

@@ -69,10 +69,11 @@ test "every omitted link is listed, with a reason that's true" (seed: u64, extra
 }
 
 test "with a gateway, it says who has no route, and who each failure would cut off" {
-  expect report_for(street, 3, [2]).lines()[6..20]
+  expect report_for(street, 3, [2]).lines()[6..21]
     == """
 
       Exposure: 8 in this map, 3 in the survey.
+      A limit of 27 is enough to match the survey.
       No route to a gateway: 5 (Ermita).
       Losing node 2 (Escola) cuts off 3 in this map, 3 in the survey.
         1 (Campanar), 3 (Molí), 4 (Mas)
@@ -90,8 +91,9 @@ test "with a gateway, it says who has no route, and who each failure would cut o
 }
 
 test "a gateway without links has a route, and gives nobody else one" {
-  expect report_for(street, 3, [5]).lines()[7..10] == [
+  expect report_for(street, 3, [5]).lines()[7..11] == [
     "Exposure: 0 in this map, 0 in the survey.",
+    "A limit of 22 is enough to match the survey.",
     "No route to a gateway: 1 (Campanar), 2 (Escola), 3 (Molí) and 1 more.",
     "",
   ]
@@ -105,5 +107,8 @@ test "just the failures that cut a node off are listed, with true counts" (seed:
   section = report_for(model.text_of(links), room, gateways).split_text("\n\n").list()[2].lines()
   (in_map, in_survey) = (model.exposure(map, gateways), model.exposure(links, gateways))
   expect section[0] == "Exposure: {in_map} in this map, {in_survey} in the survey."
-  expect section[1..] == model.risks(map, links, gateways).lines()
+  expect section[2..] == model.risks(map, links, gateways).lines()
 }
+
+expect suggestion(65_532) == "A limit of 65532 is enough to match the survey.\n"
+expect suggestion(65_537) == "No limit is enough to match the survey.\n"
