@@ -18,11 +18,19 @@ pub spec fn are_needed(skeleton: [Link], backups: [Link]) -> Bool {
   every at, link in backups { not is_spare(link, skeleton + backups[..at]) }
 }
 
-// Flags and returns up to `room` links to add to the skeleton, whose own are flagged already. Each
-// bypasses the most weak points that those before it left.
-pub fn pick(survey: [Link], skeleton: [Link], edit is_kept: [Bool], room: Size) -> List<Link> {
+// Flags and returns up to `room` links to add to the skeleton, whose own are flagged already. The
+// `preferred` ones come first. Each after them bypasses the most weak points that are left.
+pub fn pick(
+  survey: [Link],
+  skeleton: [Link],
+  edit is_kept: [Bool],
+  room: Size,
+  preferred: [Link] = [],
+) -> List<Link> {
   proved require network.repeats_no_pair(survey) and network.repeats_no_pair(skeleton)
   proved require network.are_flagged(skeleton, survey, is_kept)
+  proved require are_needed(skeleton, preferred) and every link in preferred { survey.has(link) }
+  claim result.starts_with(preferred.first_items(room))
   claim every link in result { survey.has(link) }
   claim network.are_flagged(skeleton + result, survey, is_kept)
   claim is_kept.count(flag => flag) == (old is_kept).count(flag => flag) + result.size
@@ -33,6 +41,16 @@ pub fn pick(survey: [Link], skeleton: [Link], edit is_kept: [Bool], room: Size) 
 
   var weak = WeakPoints.of(skeleton)
   var candidates = Heap<Candidate>(), picked = List<Link>()
+  for done, link in preferred.first_items(room) {
+    invariant picked == preferred[..done] and weak.map == skeleton + picked
+    invariant network.are_flagged(weak.map, survey, is_kept)
+
+    proof weak_points.spares_stay_spare(weak.map, weak.map)
+    weak.add(link)
+    picked.push(link)
+    is_kept[survey.find(link) else panic("it's one of the survey's")] = true
+  }
+
   for at, link in survey {
     invariant every candidate in candidates.items() {
       candidate.at < at and not is_kept[candidate.at]

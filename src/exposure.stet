@@ -8,6 +8,8 @@ import ./weak_points { WeakPoint, WeakPoints }
 pub data Exposure { cut_off_by: Map<WeakPoint, Tally> }
 
 pub fn Exposure.of(map: [Link], gateways: [u16]) -> Exposure {
+  proved require network.repeats_no_pair(map)
+
   online = internet.connect(map, gateways)
   var cut_off_by = WeakPoints.of(online.links).separated_from(online.internet)
 

@@ -23,17 +23,30 @@ pub fn served(map: [Link], gateways: [u16]) -> Set<u16> {
 
 // The map can't link all 65,536 nodes, which would be far too many for a frame.
 pub fn connect(map: [Link], gateways: [u16]) -> Online {
+  proved require network.repeats_no_pair(map)
+  claim network.repeats_no_pair(result.links)
+  claim every link in map { link.a != result.internet and link.b != result.internet }
+  claim every link in result.links { map.has(link) or link.a == result.internet }
+
   var linked = Set<u16>()
   for link in map { linked.extend([link.a, link.b]) }
 
   var internet: u16 = 0
   while linked.has(internet) { internet += 1 }
 
-  var links = List<Link>()
-  for gateway in Set.of(gateways) {
-    if linked.has(gateway) { links.push(Link { a: internet, b: gateway, quality: 100 }) }
+  var links = List<Link>(), seen = Set<u16>()
+  for gateway in gateways {
+    invariant network.repeats_no_pair(links)
+    invariant every line in links { line.a == internet and seen.has(line.b) }
+
+    if linked.has(gateway) and seen.add(gateway) {
+      links.push(Link { a: internet, b: gateway, quality: 100 })
+    }
   }
 
   has_route = served(map, gateways)
-  Online { internet, links: links + map.filter(link => has_route.has(link.a)) }
+  Online {
+    internet,
+    links: links + network.flagged(map, map.map(link => has_route.has(link.a)), true),
+  }
 }

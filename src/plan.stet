@@ -84,9 +84,7 @@ pub fn choose(survey: [Link], limit: u16, gateways: [u16] = []) -> Plan {
 
   prove network.keeps_connected(tree, survey)
   protective = protection.rank(survey, tree, gateways)
-  first = keep_all(edit is_kept, survey, protective.first_items(room - skeleton_size))
-  others = bypasses.pick(survey, tree + first, edit is_kept, room - skeleton_size - first.size)
-  backups = first + others
+  backups = bypasses.pick(survey, tree, edit is_kept, room - skeleton_size, protective)
   keep_first(edit is_kept, best_first(survey), room)
   map = flagged(survey, is_kept, true)
   prove network.are_flagged(map, survey, is_kept)
@@ -104,12 +102,6 @@ pub fn choose(survey: [Link], limit: u16, gateways: [u16] = []) -> Plan {
     bypasses: backups,
     matching_size: skeleton_size + protective.size,
   }
-}
-
-// Keeps and returns the links at these positions.
-fn keep_all(edit is_kept: [Bool], survey: [Link], wanted: [Size]) -> List<Link> {
-  for at in wanted { is_kept[at] = true }
-  wanted.map(at => survey[at])
 }
 
 // Keeps the links at these positions in turn, until `room` links are kept in all.

@@ -1,35 +1,40 @@
 // Ranks the links that would lower the skeleton's exposure.
+import ./bypasses
 import ./network { Link, best_first }
+import ./proofs/groups
 import ./relief { Loop, Relief }
-import ./weak_points { WeakPoints }
+import ./weak_points { WeakPoints, is_spare }
 
 // `most_points` is how many weak points the link bypassed when that was last worked out. Adding a
 // link never raises that for another.
-type Candidate {
-  at: Size,
-  link: Link,
-  closes: Loop,
-  relief: Int = 0,
-  most_points: Int = Int.max_value(),
-}
+type Candidate { link: Link, closes: Loop, relief: Int = 0, most_points: Int = Int.max_value() }
 
-// Returns the positions of links to add to the skeleton until its exposure is the survey's. Each
-// lowers it the most, given those before it. The limit plays no part, so a larger one only gets
-// more of the same list.
-pub fn rank(survey: [Link], skeleton: [Link], gateways: [u16]) -> List<Size> {
+// Returns links to add to the skeleton until its exposure is the survey's. Each lowers it the most,
+// given those before it. The limit plays no part, so a larger one only gets more of the same list.
+pub fn rank(survey: [Link], skeleton: [Link], gateways: [u16]) -> List<Link> {
+  proved require network.repeats_no_pair(skeleton) and network.keeps_connected(skeleton, survey)
+  claim every link in result { survey.has(link) }
+  claim bypasses.are_needed(skeleton, result)
+
   if gateways.is_empty() { return [] }
 
   var relief = Relief.of(skeleton, gateways), weak = WeakPoints.of(skeleton)
-  var candidates = List<Candidate>(), ranked = List<Size>()
+  var candidates = List<Candidate>(), ranked = List<Link>()
   in_skeleton = Set.of(skeleton)
   for at in best_first(survey) {
+    invariant are_new(candidates, survey, weak, relief)
+
     link = survey[at]
+    proof groups.keeps_every_node(skeleton, survey, link.a)
     if not in_skeleton.has(link) and relief.loop_of(link) is some(closes) {
-      candidates.push(Candidate { at, link, closes })
+      candidates.push(Candidate { link, closes })
     }
   }
 
   loop {
+    invariant are_new(candidates, survey, weak, relief)
+    invariant weak.map == skeleton + ranked
+
     // Adding a link can raise another's relief, so they're all worked out again.
     var most = 0
     for edit candidate in candidates {
@@ -39,21 +44,34 @@ pub fn rank(survey: [Link], skeleton: [Link], gateways: [u16]) -> List<Size> {
 
     if most == 0 { return ranked }
     best = break_tie(edit candidates, most, edit weak)
-    candidates.retain(candidate => candidate.link != best.link)
-    relief.add(best.link)
-    weak.add(best.link)
-    ranked.push(best.at)
+    candidates.retain(candidate => candidate.link != best)
+    relief.add(best)
+    weak.add(best)
+    ranked.push(best)
+  }
+}
+
+spec fn are_new(candidates: [Candidate], survey: [Link], weak: WeakPoints, relief: Relief) -> Bool {
+  every candidate in candidates {
+    survey.has(candidate.link)
+      and not weak.map.has(candidate.link)
+      and not relief.has(candidate.link)
   }
 }
 
 // Of the candidates with this much relief, returns the first that bypasses the most weak points.
-fn break_tie(edit candidates: [Candidate], relief: Int, edit weak: WeakPoints) -> Candidate {
-  var best: Candidate? = none, best_points = 0
+fn break_tie(edit candidates: [Candidate], relief: Int, edit weak: WeakPoints) -> Link {
+  proved require every candidate in candidates { not weak.map.has(candidate.link) }
+  claim weak.map == old weak.map and not is_spare(result, weak.map)
+  claim every at, candidate in old candidates { candidates[at].link == candidate.link }
+  claim any candidate in old candidates { candidate.link == result }
+
+  var best: Link? = none, best_points = 0
   for edit candidate in candidates {
     if candidate.relief != relief or candidate.most_points <= best_points { continue }
     candidate.most_points = weak.bypassed_by(candidate.link).size
     if candidate.most_points > best_points {
-      best = candidate
+      best = candidate.link
       best_points = candidate.most_points
     }
   }

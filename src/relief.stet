@@ -14,12 +14,23 @@ type Standing { top: Size = 0, behind: Size = 0, exposure: Int = 0 }
 // `weak` has the map with the internet, and `standings` has an item for each of its places.
 pub type Relief { weak: WeakPoints, parents: List<Size>, standings: List<Standing> }
 
+pub spec fn Relief.has(self, link: Link) -> Bool { @weak.map.has(link) }
+
 // A link's loop in the search tree, which later links don't change. A leg goes up from an `end` of
 // the link to the `last` place below the fork. There's just one if the other end is the fork.
 pub type Loop { leg: Leg, other_leg: Leg? }
 type Leg { end: Size, last: Size }
 
 pub fn Relief.of(map: [Link], gateways: [u16]) -> Relief {
+  proved require network.repeats_no_pair(map)
+
+  // Its only other links are the lines from the internet, which is a node that the map doesn't use.
+  claim every link: Link {
+    if result.has(link) {
+      map.has(link) or every other in map { other.a != link.a and other.b != link.a }
+    }
+  }
+
   weak = WeakPoints.of(internet.connect(map, gateways).links)
   parents = weak.branches().map(branch => branch.parent)
   standings = standings_in(weak)
@@ -80,6 +91,9 @@ fn Relief.along(self, leg: Leg, highest_top: Size) -> Int {
 
 // Adds a link that has a loop.
 pub fn Relief.add(edit self, link: Link) {
+  proved require not @has(link)
+  claim every other: Link { @has(other) == (other == link or old @has(other)) }
+
   @weak.add(link)
   @standings = standings_in(@weak)
 }

@@ -47,6 +47,8 @@ fn measure(title: Str, map: [Link], node_count: Size) -> Text {
 }
 
 fn risks(survey: Survey, plan: Plan, gateways: [u16]) -> Text {
+  proved require network.repeats_no_pair(plan.map)
+
   in_map = Exposure.of(plan.map, gateways)
   in_survey = Exposure.of(survey.links, gateways)
   var text = "Exposure: {in_map.total()} in this map, {in_survey.total()} in the survey.\n"

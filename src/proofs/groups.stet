@@ -1,4 +1,5 @@
 // Connectivity is defined by groups of nodes, so a proof sometimes has to build one.
+import /src/network { Link }
 
 // A proof can only use a call that's known to return, which `Set.of` isn't.
 fn set_of(nodes: [u16]) -> Set<u16> {
@@ -21,4 +22,15 @@ pub spec fn nodes_where(is_member: fn(u16) -> Bool) -> Set<u16> {
   members = nodes.filter(is_member)
   prove every node: u16 { members.has(node) == is_member(node) }
   set_of(members)
+}
+
+// A node without a link in the map would be a group that's cut off there.
+pub proof fn keeps_every_node(map: [Link], survey: [Link], node: u16) {
+  require network.keeps_connected(map, survey)
+  claim if every link in map { link.a != node and link.b != node } {
+    every link in survey { link.a != node and link.b != node }
+  }
+
+  alone = nodes_where(other => other == node)
+  prove if network.is_cut_off(alone, map) { network.is_cut_off(alone, survey) }
 }
