@@ -1,21 +1,54 @@
 // Finds the nodes that each single failure would cut off from every gateway.
-import ./internet
-import ./network { Link }
+part proofs/cut_off
+
+import ./internet { Online, has_route }
+import ./network { Link, is_linked }
+import ./proofs/groups
 import ./tally { Tally }
-import ./weak_points { WeakPoint, WeakPoints }
+import ./weak_points { WeakPoint, WeakPoints, is_cut_off_by, separates }
+
+// The node still works, and had a route to a gateway. But now the working gateways are all in a
+// group that no working link leads out of, and the node isn't.
+pub spec fn cuts_off(failure: WeakPoint, node: u16, map: [Link], gateways: [u16]) -> Bool {
+  failure != :node(node) and has_route(node, map, gateways) and any group: Set<u16> {
+    is_cut_off_by(failure, group, map)
+      and holds_working(group, gateways, failure)
+      and not group.has(node)
+  }
+}
+
+spec fn holds_working(group: Set<u16>, gateways: [u16], failure: WeakPoint) -> Bool {
+  every gateway in gateways { failure == :node(gateway) or group.has(gateway) }
+}
 
 // `cut_off_by` has just the failures that cut off a node.
 pub data Exposure { cut_off_by: Map<WeakPoint, Tally> }
 
+pub spec fn Exposure.is_true_of(self, map: [Link], gateways: [u16]) -> Bool {
+  (every _, tally in @cut_off_by { tally.count > 0 }) and every failure: WeakPoint, node: u16 {
+    weak_points.counts(@cut_off_by, failure, node) == cuts_off(failure, node, map, gateways)
+  }
+}
+
 pub fn Exposure.of(map: [Link], gateways: [u16]) -> Exposure {
   proved require network.repeats_no_pair(map)
+  claim result.is_true_of(map, gateways)
 
   online = internet.connect(map, gateways)
   var cut_off_by = WeakPoints.of(online.links).separated_from(online.internet)
+  cut_off_by.retain((failure, _) => not is_line(failure, online.internet))
+  prove every failure: WeakPoint, node: u16 {
+    weak_points.counts(cut_off_by, failure, node) == cuts_off(failure, node, map, gateways)
+  } by {
+    is_separated_from_the_internet(online, map, gateways, failure, node)
+  }
 
-  // A gateway's line to the internet isn't one of the map's links, so it never fails.
-  cut_off_by.retain((failure, _) => not (failure is :link(line) and line.a == online.internet))
   Exposure { cut_off_by }
+}
+
+// A gateway's line to the internet isn't one of the map's links, so it never fails.
+fn is_line(failure: WeakPoint, internet_node: u16) -> Bool {
+  failure is :link(line) and line.a == internet_node
 }
 
 pub fn Exposure.count(self, failure: WeakPoint) -> Size { @cut_off_by.get(failure)?.count else 0 }

@@ -2,17 +2,24 @@ import ./model
 
 fn link(a: u16, b: u16) -> Link { Link { a, b, quality: 50 } }
 
+// Each failure's count, and the nodes that it would name.
+fn Exposure.summary(self) -> Map<WeakPoint, (Int, List<u16>)> {
+  Map.of_pairs(
+    @cut_off_by.map((failure, nodes) => (failure, (Int(nodes.count), copy nodes.lowest)))
+  )
+}
+
 const street = [link(1, 2), link(2, 3), link(3, 4)]
 
 test "each failure cuts off what's behind it, and a gateway's cuts off everyone else" {
   exposure = Exposure.of(street, [1])
-  expect exposure.cut_off_by == Map.of_pairs([
-    (WeakPoint.node(1), Tally.of([2, 3, 4])),
-    (:link(link(1, 2)), Tally.of([2, 3, 4])),
-    (:node(2), Tally.of([3, 4])),
-    (:link(link(2, 3)), Tally.of([3, 4])),
-    (:node(3), Tally.of([4])),
-    (:link(link(3, 4)), Tally.of([4])),
+  expect exposure.summary() == Map.of_pairs([
+    (WeakPoint.node(1), (3, [2, 3, 4])),
+    (:link(link(1, 2)), (3, [2, 3, 4])),
+    (:node(2), (2, [3, 4])),
+    (:link(link(2, 3)), (2, [3, 4])),
+    (:node(3), (1, [4])),
+    (:link(link(3, 4)), (1, [4])),
   ])
 
   expect exposure.total() == 12 and exposure.count(:node(4)) == 0
@@ -31,13 +38,15 @@ test "a node that never had a route isn't cut off" {
 test "it agrees with switching off each node and link in turn" (seed: u64) {
   map = model.any_survey(seed)
   gateways = model.any_gateways(seed, map)
-  var expected = Map<WeakPoint, Tally>()
+  var expected = Map<WeakPoint, (Int, List<u16>)>()
   for failure in model.failures(map) {
     nodes = model.cut_off(map, gateways, failure)
-    if not nodes.is_empty() { expected[failure] = Tally.of(nodes) }
+    if not nodes.is_empty() {
+      expected[failure] = (nodes.size, copy nodes.sorted().first_items(3))
+    }
   }
 
   exposure = Exposure.of(map, gateways)
-  expect exposure.cut_off_by == expected and exposure.total() == model.exposure(map, gateways)
+  expect exposure.summary() == expected and exposure.total() == model.exposure(map, gateways)
   expect internet.served(map, gateways) == model.reached(map, gateways)
 }

@@ -17,6 +17,10 @@ pub spec fn repeats_no_pair(links: [Link]) -> Bool {
   }
 }
 
+pub spec fn is_linked(node: u16, links: [Link]) -> Bool {
+  any link in links { link.a == node or link.b == node }
+}
+
 // No link leads out of the group.
 pub spec fn is_cut_off(group: Set<u16>, links: [Link]) -> Bool {
   every link in links { group.has(link.a) == group.has(link.b) }

@@ -59,7 +59,7 @@ pub spec fn no_flagged_link_leaves(group: Set<u16>, links: [Link], flags: [Bool]
   }
 }
 
-spec fn splits_no_part(group: Set<u16>, parts: UnionFind) -> Bool {
+pub spec fn splits_no_part(group: Set<u16>, parts: UnionFind) -> Bool {
   every a: u16, b: u16 {
     if parts.smallest_in_set(a) == parts.smallest_in_set(b) { group.has(a) == group.has(b) }
   }

@@ -3,7 +3,7 @@
 // A block is a part of the map that no single node's failure can split. Blocks meet at the nodes
 // that are weak points, and a block of just one link is a weak point itself. A new link makes a
 // loop, which merges all the blocks between its ends.
-part proofs/block_tree, proofs/changes, proofs/misses_none, proofs/invents_none
+part proofs/block_tree, proofs/changes, proofs/misses_none, proofs/invents_none, proofs/handing_up
 
 import graph { UnionFind }
 import ./network { Link }
@@ -32,6 +32,13 @@ pub spec fn is_cut_off_by(failure: WeakPoint, group: Set<u16>, map: [Link]) -> B
 pub spec fn would_bypass(link: Link, point: WeakPoint, map: [Link]) -> Bool {
   survives(link, point) and any group: Set<u16> {
     is_cut_off_by(point, group, map) and group.has(link.a) != group.has(link.b)
+  }
+}
+
+// If this point failed, both nodes would still work, but the map would have no route between them.
+pub spec fn separates(point: WeakPoint, a: u16, b: u16, map: [Link]) -> Bool {
+  point != :node(a) and point != :node(b) and any group: Set<u16> {
+    is_cut_off_by(point, group, map) and group.has(a) != group.has(b)
   }
 }
 
@@ -260,29 +267,65 @@ pub fn WeakPoints.branches(self) -> List<Branch> {
   })
 }
 
+pub spec fn counts(tallies: Map<WeakPoint, Tally>, point: WeakPoint, node: u16) -> Bool {
+  tallies.get(point) is some(tally) and tally.nodes.has(node)
+}
+
 // The nodes that each weak point separates from `root`. The map has to be connected, and its first
 // link has to start at `root`.
 pub fn WeakPoints.separated_from(self, root: u16) -> Map<WeakPoint, Tally> {
-  if @places.first() is some(first) and first.node != root { panic("the search began elsewhere") }
+  claim every _, tally in result { tally.count > 0 }
+  claim every point: WeakPoint, node: u16 {
+    counts(result, point, node)
+      == (network.is_linked(node, @map) and separates(point, node, root, @map))
+  }
+
+  var found = Map<WeakPoint, Tally>()
+  first = @places.first() else return found
+  if first.node != root { panic("the search began elsewhere") }
 
   // Each place in turn hands the nodes that depend on it up to the top of its block.
   block_of = @blocks.labels(@places.size)
-  var loads = @places.map(place => Tally.of([place.node])), found = Map<WeakPoint, Tally>()
+  var loads = @places.map(place => Tally.of([place.node]))
+  spec tree = @tree()
+  spec var holders = range_list(0, @places.size)
   for at in reverse 1..@places.size {
-    uplink = @places[block_of[at]].uplink else panic("the map isn't connected")
-    load = loads[at]
-    if not uplink.is_bypassed {
-      found.get_or_insert(:link(uplink.link), Tally.of([])).add(load)
-    }
+    invariant tree.hangs_from_root(at)
+    invariant are_held(tree, holders, at, loads) and are_counted(tree, holders, found)
+    invariant every load in loads { load.count > 0 }
+    invariant every _, tally in found { tally.count > 0 }
 
+    uplink = @places[block_of[at]].uplink else panic("the map isn't connected")
+    prove uplink.parent == tree.top(at)
+    proof steps_up(tree, at)
+    load = loads[at]
+    if not uplink.is_bypassed { count_for(edit found, :link(uplink.link), load) }
     if uplink.parent != 0 {
-      found.get_or_insert(:node(@places[uplink.parent].node), Tally.of([])).add(load)
+      count_for(edit found, :node(@places[uplink.parent].node), load)
     }
 
     loads[uplink.parent].add(load)
+    spec holders = holders.map(holder => if holder == at { tree.top(at) } else { holder })
+  }
+
+  prove every point: WeakPoint, node: u16 {
+    counts(found, point, node)
+      == (network.is_linked(node, @map) and separates(point, node, root, @map))
+  } by {
+    counts_just_what_is_separated(tree, holders, found, point, node)
   }
 
   found
+}
+
+fn count_for(edit found: Map<WeakPoint, Tally>, point: WeakPoint, load: Tally) {
+  proved require every node in load.nodes { not counts(found, point, node) }
+  claim every other: WeakPoint, node: u16 {
+    counts(found, other, node)
+      == (counts(old found, other, node) or (other == point and load.nodes.has(node)))
+  }
+
+  found.get_or_insert(point, Tally.of([])).add(load)
 }
 
 // More links make no new weak point between two nodes.

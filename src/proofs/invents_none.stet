@@ -122,14 +122,10 @@ proof fn stays_below(tree: BlockTree, link: Link, point: WeakPoint, block: Int) 
   claim tree.is_below(tree.place(link.a), block) == tree.is_below(tree.place(link.b), block)
 }
 
-proof fn is_really_weak(tree: BlockTree, link: Link, point: WeakPoint) {
-  spec x = tree.place(link.a)
-  spec y = tree.place(link.b)
-
-  require tree.is_well_formed(), tree.has_links_in_blocks(), not tree.map.has(link)
+proof fn really_separates(tree: BlockTree, point: WeakPoint, x: Int, y: Int) {
+  require tree.is_well_formed(), tree.has_links_in_blocks()
   require tree.has(x), tree.has(y), tree.between(x, y).has(point)
-
-  claim would_bypass(link, point, tree.map)
+  claim separates(point, tree.node(x), tree.node(y), tree.map)
 
   climb_goes_down(tree, x, y)
   has_a_block_behind(tree, point, x, y)
@@ -169,7 +165,8 @@ proof fn finds_just_the_weak_points(tree: BlockTree, link: Link) {
 
   passes_each_point_once(tree, x, y)
   prove every point in tree.between(x, y) { would_bypass(link, point, tree.map) } by {
-    is_really_weak(tree, link, point)
+    climb_goes_down(tree, x, y)
+    really_separates(tree, point, x, y)
   }
 
   prove every point: WeakPoint, group: Set<u16> {

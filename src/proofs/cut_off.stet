@@ -1,0 +1,134 @@
+// Why a failure cuts a node off just when it separates that node from the internet. A group that
+// shows the one can be turned into a group that shows the other.
+part of exposure
+
+// Both ends of a link have a route, or neither has.
+proof fn links_share_a_route(map: [Link], gateways: [u16]) {
+  claim every link in map {
+    has_route(link.a, map, gateways) == has_route(link.b, map, gateways)
+  }
+}
+
+proof fn only_linked_nodes_are_cut_off(
+  online: Online,
+  map: [Link],
+  gateways: [u16],
+  failure: WeakPoint,
+  node: u16,
+) {
+  require online.is_built_from(map, gateways), cuts_off(failure, node, map, gateways)
+  claim is_linked(node, online.links) and node != online.internet
+
+  others = groups.nodes_where(other => other != node)
+  prove not gateways.has(node)
+  prove not network.is_cut_off(others, map)
+  prove is_linked(node, map)
+  links_share_a_route(map, gateways)
+}
+
+proof fn only_the_maps_own_points_cut_off(
+  online: Online,
+  map: [Link],
+  gateways: [u16],
+  failure: WeakPoint,
+  node: u16,
+  group: Set<u16>,
+) {
+  require online.is_built_from(map, gateways),
+    has_route(node, map, gateways),
+    node != online.internet
+  require is_cut_off_by(failure, group, map),
+    holds_working(group, gateways, failure),
+    not group.has(node)
+  claim not is_line(failure, online.internet) and failure != :node(online.internet)
+  claim failure == :node(node) or separates(failure, node, online.internet, online.links)
+
+  larger = groups.nodes_where(other => other == online.internet or group.has(other))
+  prove is_cut_off_by(failure, larger, online.links)
+  prove is_cut_off_by(failure, larger, map)
+  prove not larger.has(node)
+  prove if is_line(failure, online.internet) or failure == :node(online.internet) {
+    network.is_cut_off(larger, map) and every gateway in gateways { larger.has(gateway) }
+  }
+}
+
+proof fn what_separates_cuts_off(
+  online: Online,
+  map: [Link],
+  gateways: [u16],
+  failure: WeakPoint,
+  node: u16,
+  group: Set<u16>,
+) {
+  require online.is_built_from(map, gateways),
+    is_linked(node, online.links),
+    not is_line(failure, online.internet)
+  require failure != :node(node), failure != :node(online.internet)
+  require is_cut_off_by(failure, group, online.links), group.has(node) != group.has(online.internet)
+  claim cuts_off(failure, node, map, gateways)
+
+  links_share_a_route(map, gateways)
+  prove is_linked(node, map) and has_route(node, map, gateways)
+  unharmed = groups.nodes_where(other => {
+    group.has(other) == group.has(online.internet)
+      or not is_linked(other, map)
+      or not has_route(other, map, gateways)
+  })
+
+  prove every link in map {
+    if weak_points.survives(link, failure) { unharmed.has(link.a) == unharmed.has(link.b) }
+  } by {
+    prove is_linked(link.a, map) and is_linked(link.b, map)
+    prove online.links.has(link) == has_route(link.a, map, gateways)
+  }
+
+  prove every gateway in gateways { failure == :node(gateway) or unharmed.has(gateway) } by {
+    if is_linked(gateway, map) {
+      prove online.links.has(Link { a: online.internet, b: gateway, quality: 100 })
+    }
+  }
+
+  prove is_cut_off_by(failure, unharmed, map)
+    and holds_working(unharmed, gateways, failure)
+    and not unharmed.has(node)
+}
+
+proof fn is_separated_from_the_internet(
+  online: Online,
+  map: [Link],
+  gateways: [u16],
+  failure: WeakPoint,
+  node: u16,
+) {
+  require online.is_built_from(map, gateways)
+  claim cuts_off(failure, node, map, gateways)
+    == (not is_line(failure, online.internet)
+      and is_linked(node, online.links)
+      and separates(failure, node, online.internet, online.links))
+
+  if cuts_off(failure, node, map, gateways) {
+    only_linked_nodes_are_cut_off(online, map, gateways, failure, node)
+    prove every group: Set<u16> {
+      if is_cut_off_by(failure, group, map)
+          and holds_working(group, gateways, failure)
+          and not group.has(node) {
+        not is_line(failure, online.internet)
+          and separates(failure, node, online.internet, online.links)
+      }
+    } by {
+      only_the_maps_own_points_cut_off(online, map, gateways, failure, node, group)
+    }
+  } else if not is_line(failure, online.internet)
+      and is_linked(node, online.links)
+      and failure != :node(node)
+      and failure != :node(online.internet) {
+    prove every group: Set<u16> {
+      if is_cut_off_by(failure, group, online.links)
+          and group.has(node) != group.has(online.internet) {
+        cuts_off(failure, node, map, gateways)
+      }
+    } by {
+      what_separates_cuts_off(online, map, gateways, failure, node, group)
+    }
+  }
+}
