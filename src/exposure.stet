@@ -21,6 +21,10 @@ spec fn holds_working(group: Set<u16>, gateways: [u16], failure: WeakPoint) -> B
   every gateway in gateways { failure == :node(gateway) or group.has(gateway) }
 }
 
+pub spec fn count_cut_off(failure: WeakPoint, map: [Link], gateways: [u16]) -> Int {
+  range_list(0, 65_536).count(node => cuts_off(failure, u16.wrap(node), map, gateways))
+}
+
 // `cut_off_by` has just the failures that cut off a node.
 pub data Exposure { cut_off_by: Map<WeakPoint, Tally> }
 
@@ -33,6 +37,11 @@ pub spec fn Exposure.is_true_of(self, map: [Link], gateways: [u16]) -> Bool {
 pub fn Exposure.of(map: [Link], gateways: [u16]) -> Exposure {
   proved require network.repeats_no_pair(map)
   claim result.is_true_of(map, gateways)
+  claim every failure: WeakPoint {
+    result.count(failure) == count_cut_off(failure, map, gateways)
+  } by {
+    counts_are_true(result, map, gateways, failure)
+  }
 
   online = internet.connect(map, gateways)
   var cut_off_by = WeakPoints.of(online.links).separated_from(online.internet)

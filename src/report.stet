@@ -1,6 +1,6 @@
 // Says what went in the frame, how it compares, who's at risk, and why each other link was left
 // out.
-import ./exposure { Exposure }
+import ./exposure { Exposure, count_cut_off }
 import ./frame
 import ./internet
 import ./network { Link }
@@ -19,6 +19,16 @@ pub fn describe(survey: Survey, plan: Plan, old_map: [Link], gateways: [u16]) ->
   proved require every link in plan.omitted { not plan.map.has(link) }
   claim omissions.calls.size == 1
   claim any omissions(_, given) returned text { given == plan and result.ends_with(text) }
+  claim if gateways.is_empty() {
+    risks never called
+  } else {
+    any risks(surveyed, chosen, given) returned text {
+      surveyed.links == survey.links
+        and chosen == plan
+        and given == gateways
+        and any omissions(_, _) returned rest { result.ends_with(text + "\n" + rest) }
+    }
+  }
 
   spare_count = plan.map.size - plan.skeleton.size - plan.bypasses.size
   var text = "Wrote {frame.size_for(plan.map.size)} bytes: "
@@ -49,6 +59,23 @@ fn measure(title: Str, map: [Link], node_count: Size) -> Text {
 fn risks(survey: Survey, plan: Plan, gateways: [u16]) -> Text {
   proved require network.repeats_no_pair(plan.map)
 
+  // Each failure that cuts off a node in the map gets one entry, and no other failure gets any.
+  claim any worst_first(_, _) returned failures {
+    risk.calls.size == failures.size
+      and failures.all_distinct(failure => failure)
+      and every failure: WeakPoint {
+        failures.has(failure) == (count_cut_off(failure, plan.map, gateways) > 0)
+      }
+  }
+
+  // It's written from the true counts, and only names nodes that are cut off.
+  claim before risk(_, failure, cut_off, count_in_survey) {
+    (last worst_first(_, _) returned failures and failures.get(risk.calls.size) == failure)
+      and cut_off.count == count_cut_off(failure, plan.map, gateways)
+      and count_in_survey == count_cut_off(failure, survey.links, gateways)
+      and every node in cut_off.lowest { exposure.cuts_off(failure, node, plan.map, gateways) }
+  }
+
   in_map = Exposure.of(plan.map, gateways)
   in_survey = Exposure.of(survey.links, gateways)
   var text = "Exposure: {in_map.total()} in this map, {in_survey.total()} in the survey.\n"
@@ -74,14 +101,16 @@ fn suggestion(limit: Int) -> Text {
 }
 
 // Ties put nodes first, by number, and then links in the map's order, which is the survey's.
-fn worst_first(exposure: Exposure, map: [Link]) -> List<WeakPoint> {
+fn worst_first(in_map: Exposure, map: [Link]) -> List<WeakPoint> {
+  claim result.all_distinct(failure => failure)
+  claim every failure: WeakPoint { result.has(failure) == in_map.cut_off_by.has(failure) }
+
   var position_of = Map<Link, Int>()
   for at, link in map { position_of[link] = at }
 
-  exposure.cut_off_by.keys().sorted_by(failure => match failure {
-    :node(node) => (-exposure.count(failure), 0, Int(node))
-    :link(link) =>
-      (-exposure.count(failure), 1, position_of.get(link) else panic("it's in the map"))
+  in_map.cut_off_by.keys().sorted_by(failure => match failure {
+    :node(node) => (-in_map.count(failure), 0, Int(node))
+    :link(link) => (-in_map.count(failure), 1, position_of.get(link) else panic("it's in the map"))
   })
 }
 

@@ -132,3 +132,12 @@ proof fn is_separated_from_the_internet(
     }
   }
 }
+
+proof fn counts_are_true(exposure: Exposure, map: [Link], gateways: [u16], failure: WeakPoint) {
+  require exposure.is_true_of(map, gateways)
+  claim exposure.count(failure) == count_cut_off(failure, map, gateways)
+
+  if exposure.cut_off_by.get(failure) is some(tally) {
+    groups.counts_each_once(tally.nodes, node => cuts_off(failure, node, map, gateways))
+  }
+}

@@ -34,3 +34,16 @@ pub proof fn keeps_every_node(map: [Link], survey: [Link], node: u16) {
   alone = nodes_where(other => other == node)
   prove if network.is_cut_off(alone, map) { network.is_cut_off(alone, survey) }
 }
+
+pub proof fn counts_each_once(nodes: [u16], is_member: fn(u16) -> Bool) {
+  require nodes.all_distinct(node => node), every node: u16 { nodes.has(node) == is_member(node) }
+  claim nodes.size == range_list(0, 65_536).count(node => is_member(u16.wrap(node)))
+
+  all = range_list(0, 65_536)
+  numbers = all.filter(node => is_member(u16.wrap(node)))
+  prove every node in nodes { numbers.has(Int(node)) } by { prove all[node] == node }
+  pigeonhole(nodes, node => Int(node), numbers)
+  prove numbers.all_distinct(node => node)
+  prove every node in numbers { 0 <= node < 65_536 }
+  pigeonhole(numbers, node => u16.wrap(node), nodes)
+}
