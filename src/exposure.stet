@@ -25,6 +25,16 @@ pub spec fn count_cut_off(failure: WeakPoint, map: [Link], gateways: [u16]) -> I
   range_list(0, 65_536).count(node => cuts_off(failure, u16.wrap(node), map, gateways))
 }
 
+// Each failure cuts off as many nodes in the map as in the survey. None can cut off fewer in a map
+// that keeps the survey connected, so this is the only way for that map to have the survey's
+// exposure.
+pub spec fn matches(map: [Link], survey: [Link], gateways: [u16]) -> Bool {
+  opaque
+  every failure: WeakPoint {
+    count_cut_off(failure, map, gateways) == count_cut_off(failure, survey, gateways)
+  }
+}
+
 // `cut_off_by` has just the failures that cut off a node.
 pub data Exposure { cut_off_by: Map<WeakPoint, Tally> }
 
@@ -63,3 +73,39 @@ fn is_line(failure: WeakPoint, internet_node: u16) -> Bool {
 pub fn Exposure.count(self, failure: WeakPoint) -> Size { @cut_off_by.get(failure)?.count else 0 }
 
 pub fn Exposure.total(self) -> Int { @cut_off_by.values().sum(nodes => nodes.count) }
+
+pub fn is_match(map: [Link], survey: [Link], gateways: [u16]) -> Bool {
+  proved require network.repeats_no_pair(map) and network.repeats_no_pair(survey)
+  claim result == matches(map, survey, gateways)
+
+  if gateways.is_empty() {
+    proof nobody_is_cut_off_without_gateways(map)
+    proof nobody_is_cut_off_without_gateways(survey)
+    return true
+  }
+
+  (in_map, in_survey) = (Exposure.of(map, gateways), Exposure.of(survey, gateways))
+  failures = in_map.cut_off_by.keys() + in_survey.cut_off_by.keys()
+  failures.all(failure => in_map.count(failure) == in_survey.count(failure))
+}
+
+// More of the survey's links can't undo a match.
+pub proof fn stays_matched(map: [Link], larger: [Link], survey: [Link], gateways: [u16]) {
+  require network.keeps_connected(map, survey)
+  claim if matches(map, survey, gateways)
+      and (every link in map { larger.has(link) })
+      and every link in larger { survey.has(link) } {
+    matches(larger, survey, gateways)
+  }
+
+  if (every link in map { larger.has(link) }) and every link in larger { survey.has(link) } {
+    prove every failure: WeakPoint {
+      count_cut_off(failure, survey, gateways)
+        <= count_cut_off(failure, larger, gateways)
+        <= count_cut_off(failure, map, gateways)
+    } by {
+      more_links_cut_off_no_more(map, larger, gateways, failure)
+      more_links_cut_off_no_more(larger, survey, gateways, failure)
+    }
+  }
+}

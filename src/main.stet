@@ -130,6 +130,12 @@ fn write_map(links: [Link], limit: u16, out: Path, gateways: [u16]) -> plan.Plan
   }
 
   claim if succeeds {
+    any plan.choose(given, given_limit, given_gateways) returned chosen {
+      given == links and given_limit == limit and given_gateways == gateways and result == chosen
+    }
+  }
+
+  claim if succeeds {
     result.omitted == links.filter(link => not result.map.has(link))
   }
 

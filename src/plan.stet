@@ -1,7 +1,10 @@
 // Chooses which of the survey's links go in the map: first the skeleton, then links that bypass its
 // weak points, and then the best of the rest, as spares. Bypasses that protect routes to a gateway
 // come before the others.
+part proofs/suggested_limit
+
 import ./bypasses
+import ./exposure
 import ./frame
 import ./network { Link, best_first, flagged }
 import ./protection
@@ -72,6 +75,20 @@ pub fn choose(survey: [Link], limit: u16, gateways: [u16] = []) -> Plan {
       or every link in result.omitted { is_spare(link, result.map) }
   }
 
+  // The map has the survey's exposure just when there's room for `matching_size` links. That size
+  // is never refused, and doesn't depend on the limit.
+  claim if succeeds {
+    exposure.matches(result.map, survey, gateways)
+      == (frame.size_for(result.matching_size) <= limit)
+  }
+
+  claim if succeeds { result.skeleton.size <= result.matching_size }
+  claim if succeeds {
+    result.skeleton == flagged(survey, skeleton.find(survey), true)
+      and result.matching_size
+        == result.skeleton.size + protection.rank(survey, result.skeleton, gateways).size
+  }
+
   var is_kept = skeleton.find(survey)
   skeleton_size = is_kept.count(flag => flag)
   room = frame.capacity(limit) else fail TooSmall { skeleton_size }
@@ -95,6 +112,7 @@ pub fn choose(survey: [Link], limit: u16, gateways: [u16] = []) -> Plan {
     every link in map { (tree + backups).has(link) }
   }
 
+  proof matches_once_all_are_kept(survey, gateways, tree, protective, map, room - skeleton_size)
   Plan {
     map,
     omitted: flagged(survey, is_kept, false),

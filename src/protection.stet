@@ -1,5 +1,6 @@
 // Ranks the links that would lower the skeleton's exposure.
 import ./bypasses
+import ./exposure { is_match, matches }
 import ./network { Link, best_first }
 import ./proofs/groups
 import ./relief { Loop, Relief }
@@ -12,9 +13,34 @@ type Candidate { link: Link, closes: Loop, relief: Int = 0, most_points: Int = I
 // Returns links to add to the skeleton until its exposure is the survey's. Each lowers it the most,
 // given those before it. The limit plays no part, so a larger one only gets more of the same list.
 pub fn rank(survey: [Link], skeleton: [Link], gateways: [u16]) -> List<Link> {
-  proved require network.repeats_no_pair(skeleton) and network.keeps_connected(skeleton, survey)
+  proved require is_skeleton(skeleton, survey)
   claim every link in result { survey.has(link) }
   claim bypasses.are_needed(skeleton, result)
+  claim matches(skeleton + result, survey, gateways)
+  claim result.is_empty() or not matches(skeleton + result[..result.size - 1], survey, gateways)
+
+  // The suggested limit rests on this, and `Relief` isn't proved.
+  ranked = by_relief(survey, skeleton, gateways)
+  map = skeleton + ranked
+  if not is_match(map, survey, gateways) { panic("the ranked links don't match the survey") }
+  if not ranked.is_empty() and is_match(map[..map.size - 1], survey, gateways) {
+    panic("the last ranked link isn't needed to match the survey")
+  }
+
+  ranked
+}
+
+spec fn is_skeleton(skeleton: [Link], survey: [Link]) -> Bool {
+  network.repeats_no_pair(survey)
+    and network.repeats_no_pair(skeleton)
+    and network.keeps_connected(skeleton, survey)
+    and every link in skeleton { survey.has(link) }
+}
+
+fn by_relief(survey: [Link], skeleton: [Link], gateways: [u16]) -> List<Link> {
+  proved require is_skeleton(skeleton, survey)
+  claim every link in result { survey.has(link) }
+  claim bypasses.are_needed(skeleton, result) and network.repeats_no_pair(skeleton + result)
 
   if gateways.is_empty() { return [] }
 
@@ -33,7 +59,7 @@ pub fn rank(survey: [Link], skeleton: [Link], gateways: [u16]) -> List<Link> {
 
   loop {
     invariant are_new(candidates, survey, weak, relief)
-    invariant weak.map == skeleton + ranked
+    invariant weak.map == skeleton + ranked and network.repeats_no_pair(weak.map)
 
     // Adding a link can raise another's relief, so they're all worked out again.
     var most = 0
@@ -45,6 +71,7 @@ pub fn rank(survey: [Link], skeleton: [Link], gateways: [u16]) -> List<Link> {
     if most == 0 { return ranked }
     best = break_tie(edit candidates, most, edit weak)
     candidates.retain(candidate => candidate.link != best)
+    proof network.repeats_no_pair_after_adding(weak.map, best, survey)
     relief.add(best)
     weak.add(best)
     ranked.push(best)

@@ -76,6 +76,8 @@ fn risks(survey: Survey, plan: Plan, gateways: [u16]) -> Text {
       and every node in cut_off.lowest { exposure.cuts_off(failure, node, plan.map, gateways) }
   }
 
+  claim before suggestion(limit) { limit == frame.size_for(plan.matching_size) }
+
   in_map = Exposure.of(plan.map, gateways)
   in_survey = Exposure.of(survey.links, gateways)
   var text = "Exposure: {in_map.total()} in this map, {in_survey.total()} in the survey.\n"

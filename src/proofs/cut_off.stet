@@ -141,3 +141,24 @@ proof fn counts_are_true(exposure: Exposure, map: [Link], gateways: [u16], failu
     groups.counts_each_once(tally.nodes, node => cuts_off(failure, node, map, gateways))
   }
 }
+
+proof fn nobody_is_cut_off_without_gateways(map: [Link]) {
+  claim every failure: WeakPoint { count_cut_off(failure, map, []) == 0 }
+
+  prove network.is_cut_off(groups.nodes_where(_ => false), map)
+  prove every node: u16 { not has_route(node, map, []) }
+}
+
+proof fn more_links_cut_off_no_more(
+  map: [Link],
+  larger: [Link],
+  gateways: [u16],
+  failure: WeakPoint,
+) {
+  require network.keeps_connected(map, larger), every link in map { larger.has(link) }
+  claim count_cut_off(failure, larger, gateways) <= count_cut_off(failure, map, gateways)
+
+  prove every node: u16 {
+    if cuts_off(failure, node, larger, gateways) { cuts_off(failure, node, map, gateways) }
+  }
+}

@@ -1,0 +1,49 @@
+// Why the suggested limit is the smallest that matches the survey. `protection.rank` checks that
+// its links match it, and that they don't without the last. A map has either all of them, or only
+// some of those before the last, and more links can't undo a match.
+part of plan
+
+proof fn matches_once_all_are_kept(
+  survey: [Link],
+  gateways: [u16],
+  tree: [Link],
+  protective: [Link],
+  map: [Link],
+  room: Size,
+) {
+  require network.keeps_connected(tree, survey), network.keeps_connected(map, survey)
+  require every link in tree + protective + map { survey.has(link) }
+  require exposure.matches(tree + protective, survey, gateways)
+  require protective.is_empty()
+    or not exposure.matches(tree + protective[..protective.size - 1], survey, gateways)
+  require if room < protective.size {
+    every link in map { (tree + protective[..room]).has(link) }
+  } else {
+    every link in tree + protective { map.has(link) }
+  }
+
+  claim exposure.matches(map, survey, gateways) == (protective.size <= room)
+
+  if room < protective.size {
+    exposure.stays_matched(map, tree + protective[..protective.size - 1], survey, gateways)
+  } else {
+    exposure.stays_matched(tree + protective, map, survey, gateways)
+  }
+}
+
+// Nothing calls this. It states the rule about two runs: the second matches the survey if its limit
+// is at least what the first suggested, and otherwise it's refused or doesn't match.
+pub fn suggestion_holds(
+  survey: [Link],
+  gateways: [u16],
+  limit: u16,
+  next_limit: u16,
+) -> ProofOnly<Bool> {
+  proved require network.repeats_no_pair(survey)
+  claim result
+
+  first = choose(survey, limit, gateways) catch _ { return proof_only(true) }
+  is_enough = next_limit >= frame.size_for(first.matching_size)
+  next = choose(survey, next_limit, gateways) catch _ { return proof_only(not is_enough) }
+  proof_only(exposure.matches(next.map, survey, gateways) == is_enough)
+}
