@@ -82,9 +82,3 @@ pub fn flagged(links: [Link], flags: [Bool], wanted: Bool) -> List<Link> {
 
   found
 }
-
-pub proof fn repeats_no_pair_after_adding(map: [Link], link: Link, survey: [Link]) {
-  require repeats_no_pair(survey), repeats_no_pair(map), every other in map { survey.has(other) }
-  require survey.has(link), not map.has(link)
-  claim repeats_no_pair(map + [link])
-}

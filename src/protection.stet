@@ -48,8 +48,6 @@ fn by_relief(survey: [Link], skeleton: [Link], gateways: [u16]) -> List<Link> {
   var candidates = List<Candidate>(), ranked = List<Link>()
   in_skeleton = Set.of(skeleton)
   for at in best_first(survey) {
-    invariant are_new(candidates, survey, weak, relief)
-
     link = survey[at]
     proof groups.keeps_every_node(skeleton, survey, link.a)
     if not in_skeleton.has(link) and relief.loop_of(link) is some(closes) {
@@ -71,7 +69,6 @@ fn by_relief(survey: [Link], skeleton: [Link], gateways: [u16]) -> List<Link> {
     if most == 0 { return ranked }
     best = break_tie(edit candidates, most, edit weak)
     candidates.retain(candidate => candidate.link != best)
-    proof network.repeats_no_pair_after_adding(weak.map, best, survey)
     relief.add(best)
     weak.add(best)
     ranked.push(best)

@@ -20,9 +20,7 @@ proof fn only_linked_nodes_are_cut_off(
   claim is_linked(node, online.links) and node != online.internet
 
   others = groups.nodes_where(other => other != node)
-  prove not gateways.has(node)
   prove not network.is_cut_off(others, map)
-  prove is_linked(node, map)
   links_share_a_route(map, gateways)
 }
 
@@ -45,11 +43,6 @@ proof fn only_the_maps_own_points_cut_off(
 
   larger = groups.nodes_where(other => other == online.internet or group.has(other))
   prove is_cut_off_by(failure, larger, online.links)
-  prove is_cut_off_by(failure, larger, map)
-  prove not larger.has(node)
-  prove if is_line(failure, online.internet) or failure == :node(online.internet) {
-    network.is_cut_off(larger, map) and every gateway in gateways { larger.has(gateway) }
-  }
 }
 
 proof fn what_separates_cuts_off(
@@ -67,8 +60,8 @@ proof fn what_separates_cuts_off(
   require is_cut_off_by(failure, group, online.links), group.has(node) != group.has(online.internet)
   claim cuts_off(failure, node, map, gateways)
 
-  links_share_a_route(map, gateways)
   prove is_linked(node, map) and has_route(node, map, gateways)
+
   unharmed = groups.nodes_where(other => {
     group.has(other) == group.has(online.internet)
       or not is_linked(other, map)
@@ -78,7 +71,6 @@ proof fn what_separates_cuts_off(
   prove every link in map {
     if weak_points.survives(link, failure) { unharmed.has(link.a) == unharmed.has(link.b) }
   } by {
-    prove is_linked(link.a, map) and is_linked(link.b, map)
     prove online.links.has(link) == has_route(link.a, map, gateways)
   }
 
@@ -88,6 +80,7 @@ proof fn what_separates_cuts_off(
     }
   }
 
+  // So this is the group that `cuts_off` asks for.
   prove is_cut_off_by(failure, unharmed, map)
     and holds_working(unharmed, gateways, failure)
     and not unharmed.has(node)

@@ -43,7 +43,5 @@ pub proof fn counts_each_once(nodes: [u16], is_member: fn(u16) -> Bool) {
   numbers = all.filter(node => is_member(u16.wrap(node)))
   prove every node in nodes { numbers.has(Int(node)) } by { prove all[node] == node }
   pigeonhole(nodes, node => Int(node), numbers)
-  prove numbers.all_distinct(node => node)
-  prove every node in numbers { 0 <= node < 65_536 }
   pigeonhole(numbers, node => u16.wrap(node), nodes)
 }

@@ -46,11 +46,6 @@ proof fn steps_up(tree: BlockTree, place: Int) {
       == Int(tree.step(place, 0).has(point)) + Int(tree.is_cut_by(point, tree.top(place)))
   }
 
-  prove tree.is_well_placed(0)
-    and tree.is_well_placed(place)
-    and tree.is_well_placed(tree.block(place))
-  prove tree.can_climb(place, 0)
-
   passes_each_point_once(tree, place, 0)
 }
 
@@ -59,10 +54,7 @@ proof fn meets_the_root(tree: BlockTree, place: Int) {
   claim tree.meet(place, 0)
   decreases place
 
-  if place > 0 {
-    steps_up(tree, place)
-    meets_the_root(tree, tree.top(place))
-  }
+  if place > 0 { meets_the_root(tree, tree.top(place)) }
 }
 
 proof fn cuts_just_what_it_separates(tree: BlockTree, point: WeakPoint, place: Int) {
@@ -118,11 +110,8 @@ proof fn counts_just_what_is_separated(
 
   place = tree.place(node)
   prove not tree.is_cut_by(point, 0)
-  prove counts(found, point, node) == (tree.has(place) and tree.is_cut_by(point, place))
   if tree.has(place) {
     cuts_just_what_it_separates(tree, point, place)
     if place > 0 { has_a_link(tree, place) }
-  } else {
-    prove not network.is_linked(node, tree.map)
   }
 }

@@ -24,6 +24,7 @@ proof fn matches_once_all_are_kept(
 
   claim exposure.matches(map, survey, gateways) == (protective.size <= room)
 
+  // A short map would pass its match on to all but the last link. A full one inherits theirs.
   if room < protective.size {
     exposure.stays_matched(map, tree + protective[..protective.size - 1], survey, gateways)
   } else {
