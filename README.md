@@ -6,7 +6,8 @@ writes the same format, but chooses its links in this order:
 1. **The skeleton:** the fewest links that connect all that the survey does, with the best quality.
    If that doesn't fit, nothing is written.
 2. **Bypasses:** one at a time, the link that goes around the most single points of failure. Those
-   are the nodes and links whose loss alone would split the map.
+   are the nodes and links whose loss alone would split the map. If you name gateways, the links
+   that protect the routes to them come first.
 3. **Spares:** the best of the rest.
 
 A link that's been chosen is never taken back, even if later ones do its job. So another map of the
@@ -59,8 +60,37 @@ node, it's accepted, and its map replaces the earlier one.
 The exit code is 1 if the limit is too small or `read` is given a damaged frame, 2 for a mistake in
 the survey or the command line or a file that can't be read, and 3 if output can't be written.
 
+## Gateways
+A gateway is a node with an internet line. Name each one with `--gateway NODE` or `-g NODE`, in any
+order. One that the survey doesn't list is a mistake, and nothing is written.
+
+A single failure, of a node or a link, **cuts off** each working node that had a route to a gateway
+and now has none to a working one. The **exposure** is the number of nodes cut off, summed over
+every single failure. Each bypass is then the one that lowers the map's exposure most, and the
+report says who's still at risk:
+
+    $ tmp/main write examples/osona.survey --limit 82 --out tmp/osona.frame -g 101 -g 301
+    Wrote 82 bytes: 14 skeleton links, 1 bypass and 0 spares.
+    …
+
+    Exposure: 22 in this map, 0 in the survey.
+    A limit of 97 is enough to match the survey.
+    Losing node 101 (Vic campanar) cuts off 5 in this map, 0 in the survey.
+      103 (Vic estació), 104 (Vic universitat), 201 (Gurb dipòsit) and 2 more
+    Losing link 101-201 cuts off 3 in this map, 0 in the survey.
+      201 (Gurb dipòsit), 202 (Gurb escola), 203 (Gurb ajuntament)
+    …
+
+The suggested limit is the smallest at which `write` makes a map with the survey's exposure. If that
+would be over 65535, the line is `No limit is enough to match the survey.` Nodes that have no route
+even with nothing failed follow on a line of their own, `No route to a gateway: …`.
+
+Made-up villages with 4,000 nodes and 12,000 links took about 0.3 seconds, from the smallest limit
+to the largest. The slowest survey of that size that was tried, one long chain, took 1.2 seconds.
+
 ## How sure it is
-**Proved,** from the text of the survey and the parsed command line to the bytes that are saved:
+**Proved,** with or without gateways, from the text of the survey and the parsed command line to the
+bytes that are saved:
 - If a survey is accepted, its links are those on its `link` lines, in order. No two join the same
   pair of nodes.
 - No frame is saved from a survey that has no `node` line, or whose last byte isn't a line feed.
@@ -77,27 +107,34 @@ the survey or the command line or a file that can't be read, and 3 if output can
   for each, from a list of exactly the nodes and links whose failure would separate its ends in the
   map. Its reason says "Spare" just when there are none. The rest of the wording, and that the
   entries all reach the report, are only tested.
+- With gateways, one entry is written for each failure that cuts a node off in the saved map, and
+  for no other. It's written from the true counts for the map and the survey, and from nodes that
+  really are cut off. The wording, and that the entries all reach the report, are only tested.
 
 The proofs rely on Stet's libraries, for such jobs as parsing options, reading and saving files, and
 union-find. They don't show that a run ends, or that it never panics.
 
-**Checked on every run,** by the C code in a sandbox, and it's proved that no save skips this:
-- The old decoder reads the frame back as the links that were chosen.
+**Checked on every run,** and it's proved that no save skips this:
+- The old decoder, run in a sandbox, reads the frame back as the links that were chosen.
 - If every link fits, the bytes are the old writer's.
+- With gateways, the links that the suggested limit has room for give the survey's exposure, and
+  don't without the last. From that, it's proved that a rerun gets the survey's exposure at that
+  limit or any larger one, and at no smaller one. How the limit is printed is only tested.
 
-If either check fails, the program panics and writes nothing. After the save, the report also checks
+If a check fails, the program panics and writes nothing. After the save, the report also checks
 that the old writer's map is the survey's first links, and panics if it isn't.
 
 **Only tested:**
 - Against a slow model, on networks of up to 18 nodes: that the skeleton has the best quality, that
   each bypass and spare is the best one left, the count of single points of failure, and each
-  omission's text, with the points that it names and their order.
+  omission's text, with the points that it names and their order. With gateways, also the two
+  exposure totals, the nodes that have no route, the entries' order, and which nodes they name.
 - That every valid survey is accepted, that its other mistakes are refused, and the nodes' names.
 - That a survey with no node or no last line feed exits with 2 and prints no report, and which
   mistake is reported first.
 - The options' names and ranges, the messages, the frame's header and checksum, the rest of the
   report, and the `read` command.
-- That `--out` is refused if it's the survey or standard output.
+- That `--out` is refused if it's the survey or standard output, and a gateway if it isn't listed.
 - The C code. The decoder is compared with beacon.h's rules on drawn bytes, including frames with a
   right size and checksum around any contents. test/sanitized.sh runs the decoder, the old writer
   and their glue under AddressSanitizer and UBSan, and is skipped where those don't work.
@@ -105,4 +142,5 @@ that the old writer's map is the survey's first links, and panics if it isn't.
 
 A survey of 10,000 nodes and 200,000 links usually takes under a second. Time grows with the length
 of the map's routes, so with as many links between the far ends of a single chain of 13,106 nodes,
-it takes about a minute.
+it takes about a minute. Gateways add up to 20 seconds at 200,000 links, since every link is weighed
+again for each bypass. With them, 2 million links took two minutes.
