@@ -1,5 +1,11 @@
 # Notes
 
+## Open question
+Should a good spare come before a poor bypass? The ticket for `--poor-below` gives poor links only
+the room that the good ones leave, but rule 6 gives a spare no room while a bypass is left out. Rule
+6 is kept, so the order is the skeleton, good bypasses, poor bypasses, good spares and poor spares.
+A map may then hold a poor bypass and leave out a good spare. To reverse that, rule 6 has to change.
+
 ## Rules that must always hold
 1. A frame is never larger than the byte limit that I gave.
 2. The map never shows a link that isn't in the survey, and never alters one.
@@ -15,10 +21,14 @@
    frame.
 9. With gateways, the report lists exactly the failures that cut a node off in the saved map, with
    true counts.
-10. Rerunning with the limit that the report suggests gives the survey's exposure, and no smaller
-    limit does.
+10. Rerunning with the limit that the report suggests, the same gateways and the same
+    `--poor-below` gives the survey's exposure, and no smaller limit does.
+11. No poor link is chosen as a bypass while a good link would still bypass a single point of
+    failure. A link is poor if its quality is below `--poor-below`, and otherwise good.
+12. The report's counts of poor links are true of the saved map and the survey.
 
-Rules 1 to 8 hold with gateways or without.
+Rules 1 to 8, 11 and 12 hold with gateways or without, and rules 1 to 10 with `--poor-below` or
+without.
 
 ## Other rules
 - The frame and survey formats stay as they are. A survey has no end marker, since people also
@@ -28,6 +38,11 @@ Rules 1 to 8 hold with gateways or without.
 - Without gateways, each single point of failure, node or link, counts the same, however many homes
   are behind it. With them, a bypass goes first by how much it lowers the map's exposure, and only
   then by its points of failure. One that lowers nothing still comes before any spare.
+- Bypasses are ranked in that way among the good links, and then among the poor ones. So if only a
+  poor link can match the survey's exposure, the suggested limit has room for every good bypass too.
+- A poor link that the skeleton needs comes before any bypass, as rule 3 requires. It counts among
+  the map's poor links, and the nodes behind it count when good bypasses are weighed.
+- `--poor-below` takes only digits, like a quality in a survey, so `+30` is a mistake.
 - The table and the omissions count points of failure between nodes, even with gateways. So a link
   between two gateways can be one, though losing it cuts nobody off.
 - Of several gateways that the survey doesn't list, the first on the command line is named. That
