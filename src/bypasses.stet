@@ -1,12 +1,13 @@
 // Ranks the links that would give the skeleton backup routes.
-import ./network { Link }
+import ./network { Link, Quality, lowest_quality }
 import ./weak_points { WeakPoints, is_spare }
 
 // `gain` is how many weak points the link bypassed when that was last worked out.
-type Candidate { at: Size, gain: Size, quality: Int }
+type Candidate { at: Size, is_good: Bool, gain: Size, quality: Quality }
 
 fn is_better(first: Candidate, second: Candidate) -> Bool {
-  (first.gain, first.quality, -first.at) > (second.gain, second.quality, -second.at)
+  (first.is_good, first.gain, first.quality, -first.at)
+    > (second.is_good, second.gain, second.quality, -second.at)
 }
 
 spec fn is_waiting(at: Int, candidates: Heap<Candidate>) -> Bool {
@@ -19,13 +20,15 @@ pub spec fn are_needed(skeleton: [Link], backups: [Link]) -> Bool {
 }
 
 // Flags and returns up to `room` links to add to the skeleton, whose own are flagged already. The
-// `preferred` ones come first. Each after them bypasses the most weak points that are left.
+// `preferred` ones come first. Each after them bypasses the most weak points that are left, but a
+// poor link waits until no good one bypasses any.
 pub fn pick(
   survey: [Link],
   skeleton: [Link],
   edit is_kept: [Bool],
   room: Size,
   preferred: [Link] = [],
+  poor_below: Quality = lowest_quality,
 ) -> List<Link> {
   proved require network.repeats_no_pair(survey) and network.repeats_no_pair(skeleton)
   proved require network.are_flagged(skeleton, survey, is_kept)
@@ -60,7 +63,8 @@ pub fn pick(
 
     if is_kept[at] { continue }
     gain = weak.bypassed_by(link).size
-    candidates.push(Candidate { at, gain, quality: link.quality }, is_better)
+    is_good = not link.is_poor(poor_below)
+    candidates.push(Candidate { at, is_good, gain, quality: link.quality }, is_better)
   }
 
   // Adding a link never raises another's gain. So if the best candidate's is still right, it's the

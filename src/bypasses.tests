@@ -8,7 +8,7 @@ fn picked(survey: [Link], in_skeleton: [Bool], room: Size) -> List<Int> {
   links.map(link => survey.find(link) else panic("it isn't in the survey"))
 }
 
-test "a poor link that closes a long loop beats a good one that closes a short loop" {
+test "a worse link that closes a long loop beats a better one that closes a short loop" {
   survey = model.links_between([(1, 2), (2, 3), (3, 4), (4, 5)])
     + [Link { a: 1, b: 3, quality: 50 }, Link { a: 1, b: 5, quality: 5 }]
 

@@ -117,7 +117,7 @@ fn write_map(links: [Link], limit: u16, out: Path, gateways: [u16]) -> plan.Plan
 
   // The frame holds the plan's map, so all that `plan.choose` claims is true of the frame.
   claim before io.save(_, bytes, _) {
-    any plan.choose(given, given_limit, given_gateways) returned chosen {
+    any plan.choose(given, given_limit, given_gateways, _) returned chosen {
       given == links
         and given_limit == limit
         and given_gateways == gateways
@@ -130,7 +130,7 @@ fn write_map(links: [Link], limit: u16, out: Path, gateways: [u16]) -> plan.Plan
   }
 
   claim if succeeds {
-    any plan.choose(given, given_limit, given_gateways) returned chosen {
+    any plan.choose(given, given_limit, given_gateways, _) returned chosen {
       given == links and given_limit == limit and given_gateways == gateways and result == chosen
     }
   }

@@ -1,7 +1,7 @@
 // A slow and obvious model of connectivity, which calls none of the program's code, and small
 // networks to try it on.
 import random
-import ./network { Link }
+import ./network { Link, Quality }
 import ./weak_points { WeakPoint }
 
 // Links with the given ends, all of one quality.
@@ -130,6 +130,13 @@ pub fn any_gateways(seed: u64, links: [Link]) -> List<u16> {
   List.filled_by(1 + rng.below(3), _ => rng.choice(nodes_of(links)) else 0)
 }
 
+// The quality of one of the links, or one more, so that links often lie on each side of the line.
+pub fn any_poor_below(seed: u64, links: [Link]) -> Quality {
+  var rng = random.new(seed +% 1)
+  quality = rng.choice(links)?.quality else 100
+  Quality.of(Int(quality) + rng.below(2)) else 100
+}
+
 pub fn reached(map: [Link], gateways: [u16]) -> Set<u16> {
   var found = Set.of(gateways)
   while map.first_where(link => found.has(link.a) != found.has(link.b)) is some(next) {
@@ -204,31 +211,47 @@ pub fn risks(map: [Link], survey: [Link], gateways: [u16]) -> Text {
 // All of a survey's links, in the order that README.md gives them room.
 pub data Ranking { skeleton: List<Link> = [], bypasses: List<Link> = [], spares: List<Link> = [] }
 
-pub fn rank(survey: [Link], gateways: [u16] = []) -> Ranking {
+// Each list is filled from the good links, and then in the same way from the poor ones.
+pub fn rank(survey: [Link], gateways: [u16] = [], poor_below: Quality = 1) -> Ranking {
+  good = survey.filter(link => link.quality >= poor_below)
+  turns = [good, survey.filter(link => not good.has(link))]
   var ranking = Ranking {}
-  for link in survey.sorted_by(link => -Int(link.quality)) {
-    if has_route(ranking.skeleton, link.a, link.b) {
-      ranking.spares.push(link)
-    } else {
-      ranking.skeleton.push(link)
+  for links in turns {
+    for link in links.sorted_by(link => -Int(link.quality)) {
+      if has_route(ranking.skeleton, link.a, link.b) {
+        ranking.spares.push(link)
+      } else {
+        ranking.skeleton.push(link)
+      }
     }
   }
 
+  for links in turns { ranking.add_bypasses(links, gateways) }
+  ranking
+}
+
+fn Ranking.add_bypasses(edit self, allowed: [Link], gateways: [u16]) {
   loop {
-    map = ranking.skeleton + ranking.bypasses
+    map = @skeleton + @bypasses
     before = exposure(map, gateways)
-    gains = ranking.spares.map(link => {
+    gains = @spares.map(link => {
+      if not allowed.has(link) { return (0, 0) }
       (before - exposure(map + [link], gateways), needed_between(map, link.a, link.b).size)
     })
 
     most = gains.max() else (0, 0)
-    if most == (0, 0) { return ranking }
-    ranking.bypasses.push(ranking.spares.remove(gains.find(most) else panic("it's the maximum")))
+    if most == (0, 0) { return }
+    @bypasses.push(@spares.remove(gains.find(most) else panic("it's the maximum")))
   }
 }
 
-pub fn best_map(survey: [Link], room: Size, gateways: [u16] = []) -> List<Link> {
-  ranking = rank(survey, gateways)
+pub fn best_map(
+  survey: [Link],
+  room: Size,
+  gateways: [u16] = [],
+  poor_below: Quality = 1,
+) -> List<Link> {
+  ranking = rank(survey, gateways, poor_below)
   in_order = ranking.skeleton + ranking.bypasses + ranking.spares
   survey.filter(link => in_order.first_items(room).has(link))
 }

@@ -1,12 +1,15 @@
 // Chooses which of the survey's links go in the map: first the skeleton, then links that bypass its
 // weak points, and then the best of the rest, as spares. Bypasses that protect routes to a gateway
 // come before the others.
+//
+// At each of those stages, poor links wait for the good ones. The skeleton and the spares go by
+// quality, so only the bypasses have to be told which links are poor.
 part proofs/suggested_limit
 
 import ./bypasses
 import ./exposure
 import ./frame
-import ./network { Link, best_first, flagged }
+import ./network { Link, Quality, best_first, flagged, lowest_quality }
 import ./protection
 import ./skeleton
 import ./weak_points { is_spare }
@@ -31,7 +34,12 @@ pub spec fn no_connected_map_fits(survey: [Link], limit: u16) -> Bool {
   }
 }
 
-pub fn choose(survey: [Link], limit: u16, gateways: [u16] = []) -> Plan {
+pub fn choose(
+  survey: [Link],
+  limit: u16,
+  gateways: [u16] = [],
+  poor_below: Quality = lowest_quality,
+) -> Plan {
   proved require network.repeats_no_pair(survey)
   claim if succeeds { frame.size_for(result.map.size) <= limit }
   claim if succeeds {
@@ -101,7 +109,7 @@ pub fn choose(survey: [Link], limit: u16, gateways: [u16] = []) -> Plan {
 
   prove network.keeps_connected(tree, survey)
   protective = protection.rank(survey, tree, gateways)
-  backups = bypasses.pick(survey, tree, edit is_kept, room - skeleton_size, protective)
+  backups = bypasses.pick(survey, tree, edit is_kept, room - skeleton_size, protective, poor_below)
   keep_first(edit is_kept, best_first(survey), room)
   map = flagged(survey, is_kept, true)
   prove network.are_flagged(map, survey, is_kept)

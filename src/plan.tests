@@ -138,3 +138,41 @@ test "the order of the gateways and their repeats don't matter" (seed: u64, extr
   limit = limit_for(model.rank(survey).skeleton.size + Int(extra) % 10)
   expect choose(survey, limit, gateways) == choose(survey, limit, gateways.reversed() + gateways)
 }
+
+fn link(a: u16, b: u16, quality: Quality) -> Link { Link { a, b, quality } }
+
+const chain: List<Link> = [link(1, 2, 99), link(2, 3, 99), link(3, 4, 99), link(4, 5, 99)]
+
+test "a good bypass comes before a poor one that does more, and the named quality is good" {
+  (short, long) = (link(1, 3, 30), link(1, 5, 29))
+  survey = chain + [long, short]
+  expect choose(survey, limit_for(6), poor_below: 30).bypasses == [short, long]
+  expect choose(survey, limit_for(6), poor_below: each(29, 31)).bypasses == [long]
+}
+
+test "a poor bypass comes before a good spare, and a poor spare comes last" {
+  (good_bypass, good_spare) = (link(1, 4, 60), link(1, 3, 90))
+  (poor_bypass, poor_spare) = (link(1, 5, 5), link(2, 4, 20))
+  survey = chain + [poor_spare, poor_bypass, good_spare, good_bypass]
+  expect choose(survey, limit_for(5), poor_below: 30).map == chain + [good_bypass]
+  expect choose(survey, limit_for(6), poor_below: 30).omitted == [poor_spare, good_spare]
+  expect choose(survey, limit_for(7), poor_below: 30).omitted == [poor_spare]
+}
+
+test "a poor link that connects a farm comes before a good bypass" {
+  survey = chain + [link(1, 5, 90), link(5, 6, 1)]
+  expect choose(survey, limit_for(5), poor_below: 30).omitted == [link(1, 5, 90)]
+  expect choose(survey, limit_for(5) - 1, poor_below: 30) fails TooSmall { skeleton_size: 5 }
+}
+
+test "with poor links, the plan is the model's, whatever the room" (seed: u64) {
+  survey = model.any_survey(seed)
+  poor_below = model.any_poor_below(seed, survey)
+  ranking = model.rank(survey, [], poor_below)
+  in_order = ranking.skeleton + ranking.bypasses + ranking.spares
+  for room in ranking.skeleton.size..=survey.size {
+    plan = choose(survey, limit_for(room), [], poor_below)
+    expect plan.map == survey.filter(link => in_order[..room].has(link))
+    expect plan.bypasses == ranking.bypasses.first_items(room - ranking.skeleton.size)
+  }
+}
