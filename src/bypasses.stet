@@ -97,3 +97,20 @@ pub fn pick(
 
   picked
 }
+
+// The good links that `pick` would return if it had room for them all.
+pub fn all_good(
+  survey: [Link],
+  skeleton: [Link],
+  preferred: [Link],
+  poor_below: Quality,
+) -> List<Link> {
+  proved require network.repeats_no_pair(survey) and network.repeats_no_pair(skeleton)
+  proved require are_needed(skeleton, preferred)
+  proved require every link in preferred { survey.has(link) and link.quality >= poor_below }
+
+  good = network.flagged(survey, survey.map(link => not link.is_poor(poor_below)), true)
+  in_skeleton = Set.of(skeleton)
+  var is_kept = good.map(link => in_skeleton.has(link))
+  pick(good, skeleton, edit is_kept, good.size, preferred)
+}

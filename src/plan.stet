@@ -94,7 +94,8 @@ pub fn choose(
   claim if succeeds {
     result.skeleton == flagged(survey, skeleton.find(survey), true)
       and result.matching_size
-        == result.skeleton.size + protection.rank(survey, result.skeleton, gateways).size
+        == result.skeleton.size
+          + protection.rank(survey, result.skeleton, gateways, poor_below).size
   }
 
   var is_kept = skeleton.find(survey)
@@ -108,7 +109,7 @@ pub fn choose(
   }
 
   prove network.keeps_connected(tree, survey)
-  protective = protection.rank(survey, tree, gateways)
+  protective = protection.rank(survey, tree, gateways, poor_below)
   backups = bypasses.pick(survey, tree, edit is_kept, room - skeleton_size, protective, poor_below)
   keep_first(edit is_kept, best_first(survey), room)
   map = flagged(survey, is_kept, true)

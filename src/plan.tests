@@ -168,11 +168,54 @@ test "a poor link that connects a farm comes before a good bypass" {
 test "with poor links, the plan is the model's, whatever the room" (seed: u64) {
   survey = model.any_survey(seed)
   poor_below = model.any_poor_below(seed, survey)
-  ranking = model.rank(survey, [], poor_below)
+  gateways = each_choice_of_gateways(seed, survey)
+  ranking = model.rank(survey, gateways, poor_below)
   in_order = ranking.skeleton + ranking.bypasses + ranking.spares
   for room in ranking.skeleton.size..=survey.size {
-    plan = choose(survey, limit_for(room), [], poor_below)
+    plan = choose(survey, limit_for(room), gateways, poor_below)
     expect plan.map == survey.filter(link => in_order[..room].has(link))
     expect plan.bypasses == ranking.bypasses.first_items(room - ranking.skeleton.size)
   }
+}
+
+// This judges the maps alone, like the test of spares above.
+test "a poor link waits for the good bypasses, and a spare for them all" (seed: u64) {
+  survey = each(model.random_links(seed, 8, 18), model.any_survey(seed))
+  poor_below = model.any_poor_below(seed, survey)
+  gateways = each_choice_of_gateways(seed, survey)
+  fewest = model.rank(survey).skeleton.size
+  var map = choose(survey, limit_for(fewest), gateways, poor_below).map
+  expect map == choose(survey, limit_for(fewest)).map
+  for room in fewest + 1..=survey.size {
+    larger = choose(survey, limit_for(room), gateways, poor_below).map
+    added = larger.filter(link => not map.has(link))
+    expect larger.size == room and added.size == 1
+    omitted = survey.filter(link => not map.has(link))
+    useful = omitted.filter(link => not model.needed_between(map, link.a, link.b).is_empty())
+    rivals = if useful.is_empty() { omitted } else { useful }
+    expect rivals.has(added[0])
+    expect added[0].quality >= poor_below or rivals.all(link => link.quality < poor_below)
+    map = larger
+  }
+}
+
+test "a good bypass that lowers nothing comes before a poor one that would, and a spare doesn't" {
+  (lowers, lowers_nothing, spare) = (link(3, 5, 10), link(1, 4, 40), link(1, 3, 90))
+  survey = chain + [lowers, spare, lowers_nothing]
+  plan = choose(survey, limit_for(6), [1, 4], 30)
+  expect plan.bypasses == [lowers_nothing, lowers] and plan.omitted == [spare]
+  expect plan.matching_size == 6
+}
+
+test "if good links match the survey, the suggested limit has no room for other bypasses" {
+  (lowers, lowers_nothing, poor) = (link(3, 5, 30), link(1, 4, 40), link(1, 5, 10))
+  plan = choose(chain + [poor, lowers_nothing, lowers], limit_for(6), [1, 4], 30)
+  expect plan.bypasses == [lowers, lowers_nothing] and plan.matching_size == 5
+}
+
+// Among the good links alone, no node would have a route to the gateway, and 1-3 would win the tie.
+test "a good bypass is weighed with the poor links that the skeleton has" {
+  (near, far) = (link(3, 5, 50), link(1, 3, 60))
+  survey = chain + [link(5, 6, 10), far, near]
+  expect choose(survey, limit_for(6), [6], 30).bypasses == [near]
 }

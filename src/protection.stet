@@ -1,7 +1,7 @@
 // Ranks the links that would lower the skeleton's exposure.
 import ./bypasses
 import ./exposure { is_match, matches }
-import ./network { Link, best_first }
+import ./network { Link, Quality, best_first, lowest_quality }
 import ./proofs/groups
 import ./relief { Loop, Relief }
 import ./weak_points { WeakPoints, is_spare }
@@ -12,17 +12,27 @@ type Candidate { link: Link, closes: Loop, relief: Int = 0, most_points: Int = I
 
 // Returns links to add to the skeleton until its exposure is the survey's. Each lowers it the most,
 // given those before it. The limit plays no part, so a larger one only gets more of the same list.
-pub fn rank(survey: [Link], skeleton: [Link], gateways: [u16]) -> List<Link> {
-  proved require is_skeleton(skeleton, survey)
+//
+// If the good links aren't enough, the list goes on with every other good bypass, though those
+// lower nothing, and only then with poor links.
+pub fn rank(survey: [Link], skeleton: [Link], gateways: [u16], poor_below: Quality) -> List<Link> {
+  proved require is_connected_map(skeleton, survey)
   claim every link in result { survey.has(link) }
   claim bypasses.are_needed(skeleton, result)
   claim matches(skeleton + result, survey, gateways)
   claim result.is_empty() or not matches(skeleton + result[..result.size - 1], survey, gateways)
 
-  // The suggested limit rests on this, and `Relief` isn't proved.
-  ranked = by_relief(survey, skeleton, gateways)
+  // The suggested limit rests on these checks, and `Relief` isn't proved.
+  var ranked = by_relief(survey, skeleton, gateways, poor_below)
+  if not is_match(skeleton + ranked, survey, gateways) {
+    good = bypasses.all_good(survey, skeleton, ranked, poor_below)
+    ranked = good + by_relief(survey, skeleton + good, gateways, lowest_quality)
+    if not is_match(skeleton + ranked, survey, gateways) {
+      panic("the ranked links don't match the survey")
+    }
+  }
+
   map = skeleton + ranked
-  if not is_match(map, survey, gateways) { panic("the ranked links don't match the survey") }
   if not ranked.is_empty() and is_match(map[..map.size - 1], survey, gateways) {
     panic("the last ranked link isn't needed to match the survey")
   }
@@ -30,34 +40,36 @@ pub fn rank(survey: [Link], skeleton: [Link], gateways: [u16]) -> List<Link> {
   ranked
 }
 
-spec fn is_skeleton(skeleton: [Link], survey: [Link]) -> Bool {
+spec fn is_connected_map(map: [Link], survey: [Link]) -> Bool {
   network.repeats_no_pair(survey)
-    and network.repeats_no_pair(skeleton)
-    and network.keeps_connected(skeleton, survey)
-    and every link in skeleton { survey.has(link) }
+    and network.repeats_no_pair(map)
+    and network.keeps_connected(map, survey)
+    and every link in map { survey.has(link) }
 }
 
-fn by_relief(survey: [Link], skeleton: [Link], gateways: [u16]) -> List<Link> {
-  proved require is_skeleton(skeleton, survey)
+// Returns good links to add to the map, for as long as one lowers its exposure.
+fn by_relief(survey: [Link], map: [Link], gateways: [u16], poor_below: Quality) -> List<Link> {
+  proved require is_connected_map(map, survey)
   claim every link in result { survey.has(link) }
-  claim bypasses.are_needed(skeleton, result) and network.repeats_no_pair(skeleton + result)
+  claim bypasses.are_needed(map, result) and network.repeats_no_pair(map + result)
 
   if gateways.is_empty() { return [] }
 
-  var relief = Relief.of(skeleton, gateways), weak = WeakPoints.of(skeleton)
+  var relief = Relief.of(map, gateways), weak = WeakPoints.of(map)
   var candidates = List<Candidate>(), ranked = List<Link>()
-  in_skeleton = Set.of(skeleton)
+  in_map = Set.of(map)
   for at in best_first(survey) {
     link = survey[at]
-    proof groups.keeps_every_node(skeleton, survey, link.a)
-    if not in_skeleton.has(link) and relief.loop_of(link) is some(closes) {
+    if link.is_poor(poor_below) { continue }
+    proof groups.keeps_every_node(map, survey, link.a)
+    if not in_map.has(link) and relief.loop_of(link) is some(closes) {
       candidates.push(Candidate { link, closes })
     }
   }
 
   loop {
     invariant are_new(candidates, survey, weak, relief)
-    invariant weak.map == skeleton + ranked and network.repeats_no_pair(weak.map)
+    invariant weak.map == map + ranked and network.repeats_no_pair(weak.map)
 
     // Adding a link can raise another's relief, so they're all worked out again.
     var most = 0
