@@ -1,11 +1,11 @@
-// meshmap write SURVEY --limit BYTES --out FRAME [--gateway NODE]...
+// meshmap write SURVEY --limit BYTES --out FRAME [--gateway NODE]... [--poor-below QUALITY]
 // meshmap read FRAME
 import cli
 import io
 import system
 import ./frame
 import ./legacy { Legacy }
-import ./network { Link }
+import ./network { Link, Quality, lowest_quality }
 import ./plan
 import ./report
 import ./survey { Survey }
@@ -19,6 +19,7 @@ data WriteOptions {
   limit: u64,                  // the most bytes that the frame may take
   out: cli.File,               // where to write the frame
   gateways: List<NodeNumber>,  // a node with an internet line
+  poor_below: QualityNumber?,  // links below this quality go last
 }
 
 // A plain u16 would also take a sign, which a survey's numbers can't have.
@@ -33,10 +34,27 @@ NodeNumber is FromText {
   fn read(text: Str) -> NodeNumber? { NodeNumber { value: try u16.of(try text.parse_digits(10)) } }
 }
 
+// Nor can a quality have a sign.
+data QualityNumber { value: Quality }
+
+QualityNumber is Shown {
+  fn text(self) -> Text { "{@value}" }
+}
+
+QualityNumber is FromText {
+  misfit = "has to be a quality, from 1 to 100"
+  fn read(text: Str) -> QualityNumber? {
+    QualityNumber { value: try Quality.of(try text.parse_digits(10)) }
+  }
+}
+
 Command is cli.Cli
 
 WriteOptions is cli.Cli {
-  limit as "-l --limit BYTES", out as "-o --out FRAME", gateways as "-g --gateway NODE"
+  limit as "-l --limit BYTES",
+  out as "-o --out FRAME",
+  gateways as "-g --gateway NODE",
+  poor_below as "-p --poor-below QUALITY"
 }
 
 table Trouble | exit_code: u8 {
@@ -52,14 +70,15 @@ claim never uses files except [files.read, io.save]
 claim never uses io.save except [write_map]
 
 // It's given the command line's limit, up to the most that beacon.h allows, its file, its
-// gateways, and the links in the text of the survey named there. That text lists a node, and
-// doesn't stop in the middle of a line.
-claim before write_map(links, limit, out, gateways) {
+// gateways, what it calls poor, and the links in the text of the survey named there. That text
+// lists a node, and doesn't stop in the middle of a line.
+claim before write_map(links, limit, out, gateways, poor_below) {
   any cli.read<Command>(_, _, _, _, _) returned command {
     command is :write(file, options)
       and limit == min(options.limit, 65_535)
       and out == options.out.path()
       and gateways == options.gateways.map(node => node.value)
+      and poor_below == (options.poor_below?.value else 1)
       and any io.read(path, _) returned contents {
         path == file.path()
           and survey.lists(contents, links)
@@ -94,7 +113,13 @@ fn read_survey(path: Path) -> Survey {
 }
 
 // Saves the frame for this survey's links, once the old C code has agreed with it.
-fn write_map(links: [Link], limit: u16, out: Path, gateways: [u16]) -> plan.Plan {
+fn write_map(
+  links: [Link],
+  limit: u16,
+  out: Path,
+  gateways: [u16],
+  poor_below: Quality,
+) -> plan.Plan {
   proved require network.repeats_no_pair(links)
   claim before io.save(path, bytes, _) { path == out and bytes.size <= limit }
 
@@ -117,10 +142,11 @@ fn write_map(links: [Link], limit: u16, out: Path, gateways: [u16]) -> plan.Plan
 
   // The frame holds the plan's map, so all that `plan.choose` claims is true of the frame.
   claim before io.save(_, bytes, _) {
-    any plan.choose(given, given_limit, given_gateways, _) returned chosen {
+    any plan.choose(given, given_limit, given_gateways, given_poor_below) returned chosen {
       given == links
         and given_limit == limit
         and given_gateways == gateways
+        and given_poor_below == poor_below
         and frame.holds(bytes, chosen.map)
     }
   }
@@ -130,8 +156,12 @@ fn write_map(links: [Link], limit: u16, out: Path, gateways: [u16]) -> plan.Plan
   }
 
   claim if succeeds {
-    any plan.choose(given, given_limit, given_gateways, _) returned chosen {
-      given == links and given_limit == limit and given_gateways == gateways and result == chosen
+    any plan.choose(given, given_limit, given_gateways, given_poor_below) returned chosen {
+      given == links
+        and given_limit == limit
+        and given_gateways == gateways
+        and given_poor_below == poor_below
+        and result == chosen
     }
   }
 
@@ -141,7 +171,7 @@ fn write_map(links: [Link], limit: u16, out: Path, gateways: [u16]) -> plan.Plan
 
   claim io.save called or plan.no_connected_map_fits(links, limit)
 
-  chosen = plan.choose(links, limit, gateways) catch e { fail refusal(e, limit) }
+  chosen = plan.choose(links, limit, gateways, poor_below) catch e { fail refusal(e, limit) }
   bytes = frame.encode(chosen.map)
   decoded = Legacy.decode(bytes) catch damage {
     panic("the old decoder refused the new frame: {damage.message}")
@@ -211,23 +241,23 @@ fn is_same_file(out: Path, other: Path) -> Bool {
   io.is_same_file(out, other) catch e { fail Failure { trouble: :lost_output, message: "{e}" } }
 }
 
-fn run_write(survey_path: Path, limit: u16, out: Path, gateways: [u16]) {
+fn run_write(survey_path: Path, limit: u16, out: Path, gateways: [u16], poor_below: Quality?) {
   // The report is about the frame that was saved, and a run that succeeds has printed it.
-  claim before report.describe(surveyed, chosen, _, described) {
-    any write_map(links, _, _, protected) returned saved {
+  claim before report.describe(surveyed, chosen, _, described, _) {
+    any write_map(links, _, _, protected, _) returned saved {
       links == surveyed.links and saved == chosen and protected == described
     }
   }
 
   claim if succeeds {
-    any report.describe(_, _, _, _) returned text { io.printed() == text.bytes }
+    any report.describe(_, _, _, _, _) returned text { io.printed() == text.bytes }
   }
 
   surveyed = read_survey(survey_path)
   check_gateways(gateways, surveyed)
   check_out(out, survey_path)
-  chosen = write_map(surveyed.links, limit, out, gateways)
-  print(report.describe(surveyed, chosen, old_map(surveyed.links, limit), gateways))
+  chosen = write_map(surveyed.links, limit, out, gateways, poor_below else lowest_quality)
+  print(report.describe(surveyed, chosen, old_map(surveyed.links, limit), gateways, poor_below))
 }
 
 fn run_read(path: Path) {
@@ -248,8 +278,9 @@ fn main() -> u8 {
   // It only reports a refusal if the limit really is too small, and then it saves nothing.
   claim after cli.read<Command>(_, _, _, _, _) returned :write(_, _) {
     result != 1
-      or (io.save never called
-        and any write_map(links, limit, _, _) failed { plan.no_connected_map_fits(links, limit) })
+      or (io.save never called and any write_map(links, limit, _, _, _) failed {
+        plan.no_connected_map_fits(links, limit)
+      })
   }
 
   command = cli.read<Command>("meshmap") catch e { return cli.report(e) }
@@ -258,7 +289,8 @@ fn main() -> u8 {
       :write(file, options) => {
         // As with the old writer, room beyond the largest frame just goes unused.
         limit = u16(min(options.limit, frame.max_bytes))
-        run_write(file.path(), limit, options.out.path(), options.gateways.map(node => node.value))
+        gateways = options.gateways.map(node => node.value)
+        run_write(file.path(), limit, options.out.path(), gateways, options.poor_below?.value)
       }
       :read(file) => run_read(file.path())
     }

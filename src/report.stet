@@ -3,7 +3,7 @@
 import ./exposure { Exposure, count_cut_off }
 import ./frame
 import ./internet
-import ./network { Link }
+import ./network { Link, Quality }
 import ./plan { Plan }
 import ./skeleton
 import ./survey { Survey }
@@ -14,7 +14,13 @@ import ./weak_points { WeakPoint, WeakPoints }
 const max_named = 3
 
 // `old_map` is what the old writer would have sent at the same limit.
-pub fn describe(survey: Survey, plan: Plan, old_map: [Link], gateways: [u16]) -> Text {
+pub fn describe(
+  survey: Survey,
+  plan: Plan,
+  old_map: [Link],
+  gateways: [u16],
+  poor_below: Quality? = none,
+) -> Text {
   proved require network.repeats_no_pair(plan.map) and network.repeats_no_pair(old_map)
   proved require every link in plan.omitted { not plan.map.has(link) }
   claim omissions.calls.size == 1
@@ -34,14 +40,21 @@ pub fn describe(survey: Survey, plan: Plan, old_map: [Link], gateways: [u16]) ->
   var text = "Wrote {frame.size_for(plan.map.size)} bytes: "
   text.add("{plan.skeleton.size.with_noun("skeleton link")}, ")
   text.add("{plan.bypasses.size.with_noun("bypass", "bypasses")} and ")
-  text.add("{spare_count.with_noun("spare")}.\n\n")
+  text.add("{spare_count.with_noun("spare")}.\n")
+  if poor_below is some(quality) { text.add(poor_counts(plan.map, survey.links, quality)) }
 
-  text.add(row("", "links", "separate parts", "single points of failure"))
+  text.add("\n" + row("", "links", "separate parts", "single points of failure"))
   text.add(measure("Survey", survey.links, survey.node_count()))
   text.add(measure("This map", plan.map, survey.node_count()))
   text.add(measure("Old writer", old_map, survey.node_count()))
   if not gateways.is_empty() { text.add("\n" + risks(survey, plan, gateways)) }
   text + "\n" + omissions(survey, plan)
+}
+
+fn poor_counts(map: [Link], survey: [Link], poor_below: Quality) -> Text {
+  in_map = map.count(link => link.is_poor(poor_below))
+  in_survey = survey.count(link => link.is_poor(poor_below))
+  "Below quality {poor_below}: {in_map} in this map, {in_survey} in the survey.\n"
 }
 
 fn row(title: Str, links: Str, parts: Str, weak: Str) -> Text {

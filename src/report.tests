@@ -112,3 +112,9 @@ test "just the failures that cut a node off are listed, with true counts" (seed:
 
 expect suggestion(65_532) == "A limit of 65532 is enough to match the survey.\n"
 expect suggestion(65_537) == "No limit is enough to match the survey.\n"
+
+test "the counts of poor links have no thousands separators" {
+  links = List.filled_by(1200, at => Link { a: u16(at), b: u16(at + 1), quality: 99 })
+  expect poor_counts(links[..1000], links, 100)
+    == "Below quality 100: 1000 in this map, 1200 in the survey.\n"
+}
