@@ -18,20 +18,29 @@ BEGIN {
   while (count < 12000) { n = draw(4000); link(n, n - n % 40 + draw(40)) }
 }' > survey
 
-write() { timeout 10 "$PROGRAM" write survey --limit "$1" --out frame -g 0 -g 2020 > report; }
+write() { timeout 10 "$PROGRAM" write survey --out frame -g 0 -g 2020 --limit "$@" > report; }
 matches() { grep -q '^Exposure: \([0-9]*\) in this map, \1 in the survey' report; }
 suggested() { sed -n 's/^A limit of \([0-9]*\) is enough to match the survey.$/\1/p' report; }
+count_below() { awk -v poor="$1" '$1 == "link" && $4 < poor { n++ } END { print n + 0 }'; }
 
-write 20002
-enough=$(suggested)
-for limit in 20002 $((enough - 1)) "$enough" 65535; do
-  write "$limit"
-  test "$(suggested)" = "$enough"
-  if matches; then test "$limit" -ge "$enough"; else test "$limit" -lt "$enough"; fi
+for poor in "" 30 70 100; do
+  write 20002 ${poor:+-p $poor}
+  enough=$(suggested)
+  for limit in 20002 $((enough - 1)) "$enough" 65535; do
+    write "$limit" ${poor:+-p $poor}
+    test "$(suggested)" = "$enough"
+    if matches; then test "$limit" -ge "$enough"; else test "$limit" -lt "$enough"; fi
 
-  # The entries add up to the exposure.
-  total=$(awk '/^Losing/ { sum += $(NF - 7) } END { print sum + 0 }' report)
-  grep -q "^Exposure: $total in this map" report
+    # The entries add up to the exposure.
+    total=$(awk '/^Losing/ { sum += $(NF - 7) } END { print sum + 0 }' report)
+    grep -q "^Exposure: $total in this map" report
+
+    if [ -n "$poor" ]; then
+      in_map=$("$PROGRAM" read frame | count_below "$poor")
+      in_survey=$(count_below "$poor" < survey)
+      grep -qx "Below quality $poor: $in_map in this map, $in_survey in the survey." report
+    fi
+  done
 done
 
 # Prints a loop of this many nodes, in a survey that uses every node number.
@@ -46,6 +55,9 @@ ring() {
 ring 13105 > survey
 write 65527
 test "$(suggested)" = 65532
+write 65532 -p 51
+matches
+grep -qx 'Below quality 51: 13105 in this map, 13105 in the survey.' report
 
 ring 13106 > survey
 write 100000

@@ -22,6 +22,10 @@ test "$(grep -c '^  Spare' report)" -eq $((199790 - 13105))
 "$PROGRAM" read frame > map
 test "$(grep -cFxf map survey)" -eq 13105
 
+# Only the links to the next two nodes are good, and the frame is full before they're all in.
+"$PROGRAM" write survey --limit 65535 --out frame --poor-below 89 > report
+grep -qx 'Below quality 89: 0 in this map, 179793 in the survey.' report
+
 # The largest skeleton that fits, and one link more.
 street 13106 1 > survey
 "$PROGRAM" write survey --limit 65535 --out frame > report
