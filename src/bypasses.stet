@@ -14,9 +14,32 @@ spec fn is_waiting(at: Int, candidates: Heap<Candidate>) -> Bool {
   any candidate in candidates.items() { candidate.at == at }
 }
 
+spec fn are_in_order(candidates: Heap<Candidate>, survey: [Link], poor_below: Quality) -> Bool {
+  is_heap(candidates.items(), is_better) and every candidate in candidates.items() {
+    candidate.at < survey.size and candidate.is_good == (survey[candidate.at].quality >= poor_below)
+  }
+}
+
 // Each of the backups goes around a weak point that the skeleton and those before it have.
 pub spec fn are_needed(skeleton: [Link], backups: [Link]) -> Bool {
   every at, link in backups { not is_spare(link, skeleton + backups[..at]) }
+}
+
+pub spec fn no_good_bypass_is_left(survey: [Link], map: [Link], poor_below: Quality) -> Bool {
+  every link in survey { link.quality < poor_below or is_spare(link, map) }
+}
+
+// No poor backup was chosen while one of the survey's good links would still bypass a weak point.
+pub spec fn poor_ones_waited(
+  survey: [Link],
+  skeleton: [Link],
+  backups: [Link],
+  poor_below: Quality,
+) -> Bool {
+  every at, link in backups {
+    link.quality >= poor_below
+      or no_good_bypass_is_left(survey, skeleton + backups[..at], poor_below)
+  }
 }
 
 // Flags and returns up to `room` links to add to the skeleton, whose own are flagged already. The
@@ -33,11 +56,13 @@ pub fn pick(
   proved require network.repeats_no_pair(survey) and network.repeats_no_pair(skeleton)
   proved require network.are_flagged(skeleton, survey, is_kept)
   proved require are_needed(skeleton, preferred) and every link in preferred { survey.has(link) }
+  proved require poor_ones_waited(survey, skeleton, preferred, poor_below)
   claim result.starts_with(preferred.first_items(room))
   claim every link in result { survey.has(link) }
   claim network.are_flagged(skeleton + result, survey, is_kept)
   claim is_kept.count(flag => flag) == (old is_kept).count(flag => flag) + result.size
   claim result.size <= room and are_needed(skeleton, result)
+  claim poor_ones_waited(survey, skeleton, result, poor_below)
 
   // It only stops short when no link bypasses anything.
   claim result.size == room or every link in survey { is_spare(link, skeleton + result) }
@@ -59,6 +84,7 @@ pub fn pick(
       candidate.at < at and not is_kept[candidate.at]
     }
 
+    invariant are_in_order(candidates, survey, poor_below)
     invariant every other in 0..at { is_kept[other] or is_waiting(other, candidates) }
 
     if is_kept[at] { continue }
@@ -79,6 +105,10 @@ pub fn pick(
     // A link only stops being a candidate when it's picked or found to be spare.
     invariant weak.map == skeleton + picked
     invariant every at, link in survey { is_waiting(at, candidates) or is_spare(link, weak.map) }
+
+    // So a poor link only comes first once every good one is spare.
+    invariant are_in_order(candidates, survey, poor_below)
+    invariant poor_ones_waited(survey, skeleton, picked, poor_below)
 
     best = candidates.pop(is_better) else break
     prove (candidates.items() + [best]).all_distinct(candidate => candidate.at)
@@ -108,9 +138,12 @@ pub fn all_good(
   proved require network.repeats_no_pair(survey) and network.repeats_no_pair(skeleton)
   proved require are_needed(skeleton, preferred)
   proved require every link in preferred { survey.has(link) and link.quality >= poor_below }
+  claim every link in result { survey.has(link) and link.quality >= poor_below }
+  claim are_needed(skeleton, result)
+    and no_good_bypass_is_left(survey, skeleton + result, poor_below)
 
   good = network.flagged(survey, survey.map(link => not link.is_poor(poor_below)), true)
   in_skeleton = Set.of(skeleton)
   var is_kept = good.map(link => in_skeleton.has(link))
-  pick(good, skeleton, edit is_kept, good.size, preferred)
+  pick(good, skeleton, edit is_kept, Size.largest(), preferred)
 }

@@ -83,6 +83,17 @@ pub fn choose(
       or every link in result.omitted { is_spare(link, result.map) }
   }
 
+  // No poor link is chosen as a bypass while a good one would still bypass a weak point.
+  claim if succeeds {
+    bypasses.poor_ones_waited(survey, result.skeleton, result.bypasses, poor_below)
+  }
+
+  // A good link that would bypass one is never left out for a poor link beyond the skeleton.
+  claim if succeeds {
+    (every link in result.map { link.quality >= poor_below or result.skeleton.has(link) })
+      or every link in result.omitted { link.quality < poor_below or is_spare(link, result.map) }
+  }
+
   // The map has the survey's exposure just when there's room for `matching_size` links. That size
   // is never refused, and doesn't depend on the limit.
   claim if succeeds {
@@ -119,6 +130,12 @@ pub fn choose(
   prove backups.size == room - skeleton_size or every link in survey { is_spare(link, map) }
   prove if backups.size == room - skeleton_size {
     every link in map { (tree + backups).has(link) }
+  }
+
+  prove every at, link in backups {
+    link.quality >= poor_below or bypasses.no_good_bypass_is_left(survey, map, poor_below)
+  } by {
+    weak_points.spares_stay_spare(tree + backups[..at], map)
   }
 
   proof matches_once_all_are_kept(survey, gateways, tree, protective, map, room - skeleton_size)

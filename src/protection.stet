@@ -19,6 +19,7 @@ pub fn rank(survey: [Link], skeleton: [Link], gateways: [u16], poor_below: Quali
   proved require is_connected_map(skeleton, survey)
   claim every link in result { survey.has(link) }
   claim bypasses.are_needed(skeleton, result)
+  claim bypasses.poor_ones_waited(survey, skeleton, result, poor_below)
   claim matches(skeleton + result, survey, gateways)
   claim result.is_empty() or not matches(skeleton + result[..result.size - 1], survey, gateways)
 
@@ -50,7 +51,7 @@ spec fn is_connected_map(map: [Link], survey: [Link]) -> Bool {
 // Returns good links to add to the map, for as long as one lowers its exposure.
 fn by_relief(survey: [Link], map: [Link], gateways: [u16], poor_below: Quality) -> List<Link> {
   proved require is_connected_map(map, survey)
-  claim every link in result { survey.has(link) }
+  claim every link in result { survey.has(link) and link.quality >= poor_below }
   claim bypasses.are_needed(map, result) and network.repeats_no_pair(map + result)
 
   if gateways.is_empty() { return [] }
@@ -69,6 +70,7 @@ fn by_relief(survey: [Link], map: [Link], gateways: [u16], poor_below: Quality) 
 
   loop {
     invariant are_new(candidates, survey, weak, relief)
+    invariant every candidate in candidates { candidate.link.quality >= poor_below }
     invariant weak.map == map + ranked and network.repeats_no_pair(weak.map)
 
     // Adding a link can raise another's relief, so they're all worked out again.

@@ -37,14 +37,18 @@ proof fn matches_once_all_are_kept(
 pub fn suggestion_holds(
   survey: [Link],
   gateways: [u16],
+  poor_below: Quality,
   limit: u16,
   next_limit: u16,
 ) -> ProofOnly<Bool> {
   proved require network.repeats_no_pair(survey)
   claim result
 
-  first = choose(survey, limit, gateways) catch _ { return proof_only(true) }
+  first = choose(survey, limit, gateways, poor_below) catch _ { return proof_only(true) }
   is_enough = next_limit >= frame.size_for(first.matching_size)
-  next = choose(survey, next_limit, gateways) catch _ { return proof_only(not is_enough) }
+  next = choose(survey, next_limit, gateways, poor_below) catch _ {
+    return proof_only(not is_enough)
+  }
+
   proof_only(exposure.matches(next.map, survey, gateways) == is_enough)
 }
