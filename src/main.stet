@@ -88,6 +88,13 @@ claim before write_map(links, limit, out, gateways, poor_below) {
   }
 }
 
+// The report counts poor links just when the command line says which those are.
+claim before report.describe(_, _, _, _, poor_below) {
+  any cli.read<Command>(_, _, _, _, _) returned command {
+    command is :write(_, options) and poor_below == options.poor_below?.value
+  }
+}
+
 fn read_file(path: Path) -> List<u8> {
   io.read(path) catch e { fail Failure { trouble: :bad_input, message: "{e}" } }
 }

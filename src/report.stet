@@ -36,11 +36,19 @@ pub fn describe(
     }
   }
 
-  spare_count = plan.map.size - plan.skeleton.size - plan.bypasses.size
-  var text = "Wrote {frame.size_for(plan.map.size)} bytes: "
-  text.add("{plan.skeleton.size.with_noun("skeleton link")}, ")
-  text.add("{plan.bypasses.size.with_noun("bypass", "bypasses")} and ")
-  text.add("{spare_count.with_noun("spare")}.\n")
+  // The counts of poor links come straight after the headline, and only if they were asked for.
+  claim if poor_below is some(quality) {
+    any poor_counts(map, links, given) returned line {
+      map == plan.map
+        and links == survey.links
+        and given == quality
+        and any headline(_) returned first { result.starts_with(first + line) }
+    }
+  } else {
+    poor_counts never called
+  }
+
+  var text = headline(plan)
   if poor_below is some(quality) { text.add(poor_counts(plan.map, survey.links, quality)) }
 
   text.add("\n" + row("", "links", "separate parts", "single points of failure"))
@@ -51,7 +59,20 @@ pub fn describe(
   text + "\n" + omissions(survey, plan)
 }
 
+fn headline(plan: Plan) -> Text {
+  spare_count = plan.map.size - plan.skeleton.size - plan.bypasses.size
+  var text = "Wrote {frame.size_for(plan.map.size)} bytes: "
+  text.add("{plan.skeleton.size.with_noun("skeleton link")}, ")
+  text.add("{plan.bypasses.size.with_noun("bypass", "bypasses")} and ")
+  text + "{spare_count.with_noun("spare")}.\n"
+}
+
 fn poor_counts(map: [Link], survey: [Link], poor_below: Quality) -> Text {
+  spec poor_in_map = map.count(link => link.quality < poor_below)
+  spec poor_in_survey = survey.count(link => link.quality < poor_below)
+  claim result
+    == "Below quality {poor_below}: {poor_in_map} in this map, {poor_in_survey} in the survey.\n"
+
   in_map = map.count(link => link.is_poor(poor_below))
   in_survey = survey.count(link => link.is_poor(poor_below))
   "Below quality {poor_below}: {in_map} in this map, {in_survey} in the survey.\n"
