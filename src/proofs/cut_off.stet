@@ -2,13 +2,6 @@
 // shows the one can be turned into a group that shows the other.
 part of exposure
 
-// Both ends of a link have a route, or neither has.
-proof fn links_share_a_route(map: [Link], gateways: [u16]) {
-  claim every link in map {
-    has_route(link.a, map, gateways) == has_route(link.b, map, gateways)
-  }
-}
-
 proof fn only_linked_nodes_are_cut_off(
   online: Online,
   map: [Link],
@@ -21,7 +14,6 @@ proof fn only_linked_nodes_are_cut_off(
 
   others = groups.nodes_where(other => other != node)
   prove not network.is_cut_off(others, map)
-  links_share_a_route(map, gateways)
 }
 
 proof fn only_the_maps_own_points_cut_off(
