@@ -7,7 +7,7 @@ writes the same format, but chooses its links in this order:
    If that doesn't fit, nothing is written.
 2. **Bypasses:** one at a time, the link that goes around the most single points of failure. Those
    are the nodes and links whose loss alone would split the map. If you name gateways, the links
-   that protect the routes to them come first.
+   that protect the routes to them come first. If you say which links are poor, those come last.
 3. **Spares:** the best of the rest.
 
 A link that's been chosen is never taken back, even if later ones do its job. So another map of the
@@ -88,9 +88,30 @@ even with nothing failed follow on a line of their own, `No route to a gateway: 
 Made-up villages with 4,000 nodes and 12,000 links took about 0.3 seconds, from the smallest limit
 to the largest. The slowest survey of that size that was tried, one long chain, took 1.2 seconds.
 
+## Poor links
+A backup that loses most of its probes is little use. With `--poor-below QUALITY` or `-p QUALITY`,
+from 1 to 100, a link is **poor** if its quality is below that number, and otherwise **good**. The
+report's second line counts the poor ones:
+
+    $ tmp/main write examples/osona.survey --limit 92 --out tmp/osona.frame --poor-below 40
+    Wrote 92 bytes: 14 skeleton links, 3 bypasses and 0 spares.
+    Below quality 40: 0 in this map, 1 in the survey.
+    …
+
+The room then goes to these in turn, each by the same rules and ties as before:
+
+1. The skeleton, which has a poor link only where good ones can't connect the map.
+2. Good bypasses. With gateways, one that lowers no exposure comes before a poor one that would.
+3. Poor bypasses. A spare never gets room while a bypass is left out, however poor that is.
+4. Good spares, and then poor ones.
+
+So a map of the same size may have more points of failure. The one above has 7, and without the
+option it has 1. Poor links still count in the table and in both exposures. The suggested limit is
+for a rerun with the same gateways and the same `--poor-below`. The option adds little or no time.
+
 ## How sure it is
-**Proved,** with or without gateways, from the text of the survey and the parsed command line to the
-bytes that are saved:
+**Proved,** with or without gateways and `--poor-below`, from the text of the survey and the parsed
+command line to the bytes that are saved:
 - If a survey is accepted, its links are those on its `link` lines, in order. No two join the same
   pair of nodes.
 - No frame is saved from a survey that has no `node` line, or whose last byte isn't a line feed.
@@ -103,6 +124,9 @@ bytes that are saved:
 - If every link fits, all are chosen. No link is left out while there's room for one more.
 - The skeleton has as few links as any connected map. Each bypass went around a single point of
   failure when it was chosen. Spares get room only if no link that's left out would bypass one.
+- No poor link is chosen as a bypass while a good link would still bypass a single point of failure.
+  If the map has a poor link beyond its skeleton, no good link that's left out would bypass one.
+- With `--poor-below`, the line after `Wrote …` has true counts for the saved map and the survey.
 - The omitted links are exactly the survey's links that aren't in the frame. One entry is written
   for each, from a list of exactly the nodes and links whose failure would separate its ends in the
   map. Its reason says "Spare" just when there are none. The rest of the wording, and that the
@@ -118,8 +142,9 @@ union-find. They don't show that a run ends, or that it never panics.
 - The old decoder, run in a sandbox, reads the frame back as the links that were chosen.
 - If every link fits, the bytes are the old writer's.
 - With gateways, the links that the suggested limit has room for give the survey's exposure, and
-  don't without the last. From that, it's proved that a rerun gets the survey's exposure at that
-  limit or any larger one, and at no smaller one. How the limit is printed is only tested.
+  don't without the last. From that, it's proved that a rerun with the same gateways and
+  `--poor-below` gets the survey's exposure at that limit or any larger one, and at no smaller one.
+  How the limit is printed is only tested.
 
 If a check fails, the program panics and writes nothing. After the save, the report also checks
 that the old writer's map is the survey's first links, and panics if it isn't.
@@ -128,7 +153,8 @@ that the old writer's map is the survey's first links, and panics if it isn't.
 - Against a slow model, on networks of up to 18 nodes: that the skeleton has the best quality, that
   each bypass and spare is the best one left, the count of single points of failure, and each
   omission's text, with the points that it names and their order. With gateways, also the two
-  exposure totals, the nodes that have no route, the entries' order, and which nodes they name.
+  exposure totals, the nodes that have no route, the entries' order, and which nodes they name. With
+  `--poor-below`, also that the skeleton stays the same, and that good spares come before poor ones.
 - That every valid survey is accepted, that its other mistakes are refused, and the nodes' names.
 - That a survey with no node or no last line feed exits with 2 and prints no report, and which
   mistake is reported first.
