@@ -110,41 +110,52 @@ option it has 1. Poor links still count in the table and in both exposures. The 
 for a rerun with the same gateways and the same `--poor-below`. The option adds little or no time.
 
 ## How sure it is
-**Proved,** with or without gateways and `--poor-below`, from the text of the survey and the parsed
-command line to the bytes that are saved:
-- If a survey is accepted, its links are those on its `link` lines, in order. No two join the same
-  pair of nodes.
+**Proved,** with or without gateways and `--poor-below`.
+
+The survey and the frame:
+- The survey's links are read as they stand on its `link` lines, and none is skipped. A survey that
+  links the same pair of nodes twice is never accepted.
+- Each link in the frame is one of those, unchanged, and in the survey's order.
+- Nodes that are connected in the survey are connected in the frame.
+- It's never over `--limit`, and it's saved only to the `--out` file. `write` only reports success
+  once it's saved.
+- A limit is refused only if no map that fits would keep those nodes connected, and then nothing is
+  saved. A limit over 65,535 counts as 65,535.
 - No frame is saved from a survey that has no `node` line, or whose last byte isn't a line feed.
-- A frame is saved only to the `--out` file, and is never over `--limit`. `write` only reports
-  success once it's saved.
-- Each link in its bytes is one of the survey's, unchanged, and in the survey's order.
-- Nodes that are connected in the survey are connected by those links.
-- A limit is refused only if every map that keeps those nodes connected would be over it, and then
-  nothing is saved.
+
+The links that are chosen:
 - If every link fits, all are chosen. No link is left out while there's room for one more.
-- The skeleton has as few links as any connected map. Each bypass went around a single point of
-  failure when it was chosen. Spares get room only if no link that's left out would bypass one.
+- The skeleton has the fewest links that can keep the survey connected.
+- Each bypass went around a single point of failure when it was chosen. Spares get room only if no
+  link that's left out would bypass one.
 - No poor link is chosen as a bypass while a good link would still bypass a single point of failure.
   If the map has a poor link beyond its skeleton, no good link that's left out would bypass one.
-- With `--poor-below`, the line after `Wrote …` has true counts for the saved map and the survey.
-- The omitted links are exactly the survey's links that aren't in the frame. One entry is written
-  for each, from a list of exactly the nodes and links whose failure would separate its ends in the
-  map. Its reason says "Spare" just when there are none. The rest of the wording, and that the
-  entries all reach the report, are only tested.
-- With gateways, one entry is written for each failure that cuts a node off in the saved map, and
-  for no other. It's written from the true counts for the map and the survey, and from nodes that
-  really are cut off. The wording, and that the entries all reach the report, are only tested.
 
-The proofs rely on Stet's libraries, for such jobs as parsing options, reading and saving files, and
-union-find. They don't show that a run ends, or that it never panics.
+That the *best* links are chosen is only tested. So is the rule that the skeleton has a poor link
+only where it needs one.
+
+The report:
+- With `--poor-below`, the line after `Wrote …` has true counts for the saved map and the survey.
+- Each link that's left out of the frame gets one entry, and no other link does. The nodes and links
+  that it would bypass are found correctly, and its reason says "Spare" just when there are none.
+- With gateways, each failure that cuts a node off in the saved map gets one entry, and no other
+  failure does. Its counts for the map and the survey are found correctly, and the nodes that are
+  picked to be named really are cut off.
+
+That those entries are worded correctly, and that they all reach the report, is only tested. So are
+the report's other numbers: those in the `Wrote …` line, the table and the `Exposure: …` line.
+
+The proofs start from the survey's text and the parsed command line. They rely on Stet's libraries,
+for such jobs as parsing options, reading and saving files, and union-find. They don't show that a
+run ends, or that it never panics.
 
 **Checked on every run,** and it's proved that no save skips this:
 - The old decoder, run in a sandbox, reads the frame back as the links that were chosen.
 - If every link fits, the bytes are the old writer's.
-- With gateways, the links that the suggested limit has room for give the survey's exposure, and
-  don't without the last. From that, it's proved that a rerun with the same gateways and
-  `--poor-below` gets the survey's exposure at that limit or any larger one, and at no smaller one.
-  How the limit is printed is only tested.
+- With gateways, the map for the suggested limit has the survey's exposure, and the map with one
+  bypass fewer, if it has any, doesn't. Given that check, it's proved that a rerun with the same
+  gateways and `--poor-below` matches the survey at that limit or any larger one, and at no smaller
+  one. How the limit is printed is only tested.
 
 If a check fails, the program panics and writes nothing. After the save, the report also checks
 that the old writer's map is the survey's first links, and panics if it isn't.
