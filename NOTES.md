@@ -7,7 +7,7 @@ the room that the good ones leave, but rule 6 gives a spare no room while a bypa
 A map may then hold a poor bypass and leave out a good spare. To reverse that, rule 6 has to change.
 
 ## Rules that must always hold
-1. A frame is never larger than the byte limit that I gave.
+1. A frame is never larger than any limit on my command line.
 2. The map never shows a link that isn't in the survey, and never alters one.
 3. Two nodes that can reach each other in the survey can reach each other in the map. If no frame
    that small can show this, nothing is written, and that's the only time a limit is refused.

@@ -42,6 +42,9 @@ tmp/main.foreign beside it.
     $ tmp/main write examples/osona.survey --limit 76 --out tmp/osona.frame
     meshmap: refused: a connected map takes 77 bytes (14 links), and the limit is 76
 
+Giving `--limit`, `--out` or `--poor-below` more than once is a mistake, in long or short form, and
+even with the same value. So a later argument can't undo one that a wrapper script has fixed.
+
 A survey has lines of `node NUMBER NAME` and `link NODE NODE QUALITY`, and `#` starts a comment. A
 node's number is from 0 to 65535, and a link's quality from 1 to 100. A frame takes 7 bytes, and 5
 more for each link, up to 65,535 in all, so a larger limit counts as that. legacy/beacon.h has its
@@ -171,6 +174,7 @@ that the old writer's map is the survey's first links, and panics if it isn't.
   mistake is reported first.
 - The options' names and ranges, the messages, the frame's header and checksum, the rest of the
   report, and the `read` command.
+- That a repeated option is refused, so that the limit in the proofs is the only one given.
 - That `--out` is refused if it's the survey or standard output, and a gateway if it isn't listed.
 - The C code. The decoder is compared with beacon.h's rules on drawn bytes, including frames with a
   right size and checksum around any contents. test/sanitized.sh runs the decoder, the old writer

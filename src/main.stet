@@ -290,7 +290,7 @@ fn main() -> u8 {
       })
   }
 
-  command = cli.read<Command>("meshmap") catch e { return cli.report(e) }
+  command = cli.read<Command>("meshmap", reject_repeats: true) catch e { return cli.report(e) }
   {
     match command {
       :write(file, options) => {
