@@ -799,3 +799,22 @@ test "a gateway can be repeated, among the other options" with scenarios {
       == CommandResult { stdout: guarded_ring_report }
   })
 }
+
+fn run_without_output(arguments: Str) -> CommandResult {
+  running = scenarios.start_command(arguments)
+  running.close_output()
+  exit_code = running.wait_for_exit(10s) else panic("it never ended")
+  CommandResult { exit_code, stderr: running.stderr() }
+}
+
+test "when nothing can be printed, the exit code says whether the map was replaced" with scenarios {
+  reason = "\"standard output\": it's closed"
+  with_tool(() => {
+    expect run_without_output("write town -l 27 -o missing/map")
+      == failed(3, "\"missing/map\": no such file or folder")
+    expect run_without_output("write town -l 27 -o earlier")
+      == failed(4, "the frame was saved, but the report is incomplete: {reason}")
+    expect read_file_bytes("earlier") == Legacy.encode(town_links, 27)
+    expect run_without_output("read earlier") == failed(3, "the output is incomplete: {reason}")
+  })
+}

@@ -1,0 +1,53 @@
+#!/bin/bash
+# Loses the report in each way that a real standard output can. The exit code has to say whether the
+# map was replaced.
+set -Eeu -o pipefail
+trap 'echo "line $LINENO failed, after ${run-} exited with ${code-}:"; cat message' ERR
+
+# A street whose report is far longer than a pipe holds.
+awk 'BEGIN {
+  for (n = 0; n < 2000; n++) print "node", n, "Roof"
+  for (n = 0; n < 2000; n++)
+    for (step = 1; step <= 10 && n + step < 2000; step++) print "link", n, n + step, 100 - step
+}' > survey
+write() { "$PROGRAM" write survey --limit 11000 --out "$1"; }
+write new.frame > /dev/null
+echo 'a frame' > earlier.frame
+
+# Descriptor 4 is a pipe that has lost its reader.
+mkfifo pipe
+exec 3<> pipe 4> pipe 3<&-
+
+full() { "$@" > /dev/full; }
+closed() { "$@" >&-; }
+broken() { "$@" >&4; }
+cut_short() { "$@" | head -1 > /dev/null; }
+with_errors() { "$@" 2>&1; }
+
+exits_with() {
+  cp earlier.frame frame
+  run="${*:2}" code=0
+  "${@:2}" 2> message || code=$?
+  test "$code" = "$1"
+}
+
+for route in full closed broken cut_short; do
+  exits_with 4 "$route" write frame
+  cmp frame new.frame
+  grep -q '^meshmap: the frame was saved, but the report is incomplete: .' message
+
+  exits_with 4 "$route" write /dev/null
+  grep -q '^meshmap: the frame was saved, but the report is incomplete: .' message
+
+  # The code still tells, where the message is lost too.
+  exits_with 4 "$route" with_errors write frame
+  cmp frame new.frame
+
+  exits_with 3 "$route" write missing/frame
+  exits_with 3 "$route" write /dev/full
+done
+
+for route in full closed broken; do
+  exits_with 3 "$route" "$PROGRAM" read new.frame
+  grep -q '^meshmap: the output is incomplete: .' message
+done
