@@ -277,10 +277,13 @@ fn run_read(path: Path) {
 }
 
 fn main() -> u8 {
-  // `write` only reports success once the frame is saved.
+  // `write`'s exit code says whether the frame was saved.
   claim after cli.read<Command>(_, _, _, _, _) returned :write(_, _) {
-    result != 0 or io.save returned _
+    (result is 0 | 4) == (io.save returned _)
   }
+
+  // The code is 4 just when a frame was saved and its report couldn't be printed.
+  claim (result == 4) == (io.save returned _ and io.write_stdout failed)
 
   // It only reports a refusal if the limit really is too small, and then it saves nothing.
   claim after cli.read<Command>(_, _, _, _, _) returned :write(_, _) {
