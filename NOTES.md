@@ -26,9 +26,11 @@ A map may then hold a poor bypass and leave out a good spare. To reverse that, r
 11. No poor link is chosen as a bypass while a good link would still bypass a single point of
     failure. A link is poor if its quality is below `--poor-below`, and otherwise good.
 12. The report's counts of poor links are true of the saved map and the survey.
+13. `write` exits with 0 or 4 only once the frame is saved, and once it's saved, a report that can't
+    be printed always gives 4.
 
-Rules 1 to 8, 11 and 12 hold with gateways or without, and rules 1 to 10 with `--poor-below` or
-without.
+Rules 1 to 8 and 11 to 13 hold with gateways or without, and rules 1 to 10 and 13 with
+`--poor-below` or without.
 
 ## Other rules
 - The frame and survey formats stay as they are. A survey has no end marker, since people also

@@ -60,8 +60,20 @@ refused whatever the limit, and the `--out` file is neither made nor changed.
 A survey that's cut exactly at the end of a line can't be told from a shorter one. If it lists a
 node, it's accepted, and its map replaces the earlier one.
 
-The exit code is 1 if the limit is too small or `read` is given a damaged frame, 2 for a mistake in
-the survey or the command line or a file that can't be read, and 3 if output can't be written.
+## Exit codes
+| Code | Meaning |
+|-|-|
+| 0 | It worked. `write` saved the frame and printed its whole report. |
+| 1 | The limit is too small, or `read` was given a damaged frame. |
+| 2 | The survey or the command line has a mistake, or a file can't be read. |
+| 3 | `write` couldn't save the frame, or `read` couldn't print its links. |
+| 4 | `write` **saved the frame,** but couldn't print its whole report. |
+
+A full, closed or broken standard output gives 4, as when a long report is piped to `head -1`.
+`--out /dev/null` counts as a save.
+
+After 1, 2 or 3 the earlier frame is still there, with one exception. If the disk fails at the last
+step of a save, as the folder is synced, the code is 3 and the file may hold either frame, whole.
 
 ## Gateways
 A gateway is a node with an internet line. Name each one with `--gateway NODE` or `-g NODE`, in any
@@ -120,8 +132,9 @@ The survey and the frame:
   links the same pair of nodes twice is never accepted.
 - Each link in the frame is one of those, unchanged, and in the survey's order.
 - Nodes that are connected in the survey are connected in the frame.
-- It's never over `--limit`, and it's saved only to the `--out` file. `write` only reports success
-  once it's saved.
+- It's never over `--limit`, and it's saved only to the `--out` file.
+- `write` exits with 0 or 4 just when the save has succeeded, and with 4 just when printing the
+  report then fails. A run that panics or is killed isn't covered.
 - A limit is refused only if no map that fits would keep those nodes connected, and then nothing is
   saved. A limit over 65,535 counts as 65,535.
 - No frame is saved from a survey that has no `node` line, or whose last byte isn't a line feed.

@@ -61,6 +61,7 @@ table Trouble | exit_code: u8 {
   refused     | 1
   bad_input   | 2
   lost_output | 3
+  lost_report | 4  // The frame was saved.
 }
 
 type Failure { trouble: Trouble, message: Text }
@@ -97,12 +98,6 @@ claim before report.describe(_, _, _, _, poor_below) {
 
 fn read_file(path: Path) -> List<u8> {
   io.read(path) catch e { fail Failure { trouble: :bad_input, message: "{e}" } }
-}
-
-fn print(text: Str) {
-  io.write_stdout(text) catch e {
-    fail Failure { trouble: :lost_output, message: "the output is incomplete: {e}" }
-  }
 }
 
 fn read_survey(path: Path) -> Survey {
@@ -177,6 +172,9 @@ fn write_map(
   }
 
   claim io.save called or plan.no_connected_map_fits(links, limit)
+  claim if fails failure {
+    failure.trouble is :refused | :lost_output and io.save never returned _
+  }
 
   chosen = plan.choose(links, limit, gateways, poor_below) catch e { fail refusal(e, limit) }
   bytes = frame.encode(chosen.map)
@@ -232,7 +230,7 @@ fn check_gateways(gateways: [u16], surveyed: Survey) {
 
 // The frame needs a file to itself, unless it's being thrown away.
 fn check_out(out: Path, survey_path: Path) {
-  claim if fails failure { failure.trouble is not :refused }
+  claim if fails failure { failure.trouble is :bad_input | :lost_output }
 
   if is_same_file(out, "/dev/null") { return }
   if is_same_file(out, survey_path) {
@@ -264,7 +262,11 @@ fn run_write(survey_path: Path, limit: u16, out: Path, gateways: [u16], poor_bel
   check_gateways(gateways, surveyed)
   check_out(out, survey_path)
   chosen = write_map(surveyed.links, limit, out, gateways, poor_below else lowest_quality)
-  print(report.describe(surveyed, chosen, old_map(surveyed.links, limit), gateways, poor_below))
+  text = report.describe(surveyed, chosen, old_map(surveyed.links, limit), gateways, poor_below)
+  io.write_stdout(text) catch e {
+    message = "the frame was saved, but the report is incomplete: {e}"
+    fail Failure { trouble: :lost_report, message }
+  }
 }
 
 fn run_read(path: Path) {
@@ -273,7 +275,10 @@ fn run_read(path: Path) {
     fail Failure { trouble: :refused, message: "the old decoder refused it: {damage.message}" }
   }
 
-  print(links.map(link => "link {link.a} {link.b} {link.quality}\n").join(""))
+  text = links.map(link => "link {link.a} {link.b} {link.quality}\n").join("")
+  io.write_stdout(text) catch e {
+    fail Failure { trouble: :lost_output, message: "the output is incomplete: {e}" }
+  }
 }
 
 fn main() -> u8 {

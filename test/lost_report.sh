@@ -22,7 +22,10 @@ full() { "$@" > /dev/full; }
 closed() { "$@" >&-; }
 broken() { "$@" >&4; }
 cut_short() { "$@" | head -1 > /dev/null; }
-with_errors() { "$@" 2>&1; }
+
+errors_full() { "$@" 2> /dev/full; }
+errors_closed() { "$@" 2>&-; }
+errors_broken() { "$@" 2>&4; }
 
 exits_with() {
   cp earlier.frame frame
@@ -40,12 +43,16 @@ for route in full closed broken cut_short; do
   grep -q '^meshmap: the frame was saved, but the report is incomplete: .' message
 
   # The code still tells, where the message is lost too.
-  exits_with 4 "$route" with_errors write frame
-  cmp frame new.frame
+  for errors in errors_full errors_closed errors_broken; do
+    exits_with 4 "$route" "$errors" write frame
+    cmp frame new.frame
+  done
 
   exits_with 3 "$route" write missing/frame
-  exits_with 3 "$route" write /dev/full
 done
+
+for route in closed broken cut_short; do exits_with 3 "$route" write /dev/full; done
+exits_with 2 full write /dev/full  # Here --out is standard output.
 
 for route in full closed broken; do
   exits_with 3 "$route" "$PROGRAM" read new.frame
