@@ -1,5 +1,6 @@
 #!/bin/bash
-# Runs the built program, $PROGRAM, at a real terminal, which util-linux's `script` makes.
+# Does what outputs.sh does at a real terminal, which util-linux's `script` makes. Whatever the
+# terminal is called, the frame never goes there along with the report.
 set -eu -o pipefail
 
 # Runs a line of shell, and leaves all that the terminal showed in the file `screen`.
@@ -12,6 +13,7 @@ fi
 
 printf 'node 1 Gurb\nnode 2 Vic\nnode 3 Tona\nlink 1 2 90\nlink 2 3 80\nlink 3 1 70\n' > survey
 write='"$PROGRAM" write survey --limit 17 --out'
+eval "$write whole.frame" > whole.report
 echo 'meshmap: --out is standard output, where the report goes' > refusal
 
 # Takes an exit code, a file with what the terminal should show, and the line to run.
@@ -25,4 +27,27 @@ expect() {
   fi
 }
 
-expect 2 refusal "$write /dev/tty"
+ln -s /dev/tty to_tty
+ln -s to_tty to_link
+ln -s /dev devices
+
+for out in /dev/{tty,../dev//tty,stdin,stdout,stderr,fd/1} to_tty to_link devices/tty '"$(tty)"'; do
+  expect 2 refusal "$write $out"
+done
+
+for out in /dev/tty to_tty to_link; do
+  # Only standard output matters.
+  expect 2 refusal "$write $out > /dev/tty"
+  expect 2 /dev/null "$write $out < /dev/null 2> message"
+  cmp message refusal
+
+  # When the report goes elsewhere, the frame has the terminal to itself.
+  for route in '> printed' '| cat > printed'; do
+    expect 0 whole.frame "set -o pipefail; $write $out $route"
+    cmp printed whole.report
+  done
+done
+
+for out in frame tty /dev/null; do expect 0 whole.report "$write $out"; done
+cmp frame whole.frame
+cmp tty whole.frame
