@@ -69,4 +69,5 @@ Rules 1 to 8 and 11 to 13 hold with gateways or without, and rules 1 to 10 and 1
   several bypasses before it stops being a single point of failure.
 - An omission names at most three points of failure, in order along the route, and counts the rest.
 - The report goes to standard output after the frame is saved, so `--out` can't be standard output,
-  under any name. Nor can it be the survey itself. `/dev/null` is always allowed.
+  under any name. Whenever standard output is a terminal, `/dev/tty` and links to it count as such
+  names. Nor can `--out` be the survey itself. `/dev/null` is always allowed.

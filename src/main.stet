@@ -237,9 +237,15 @@ fn check_out(out: Path, survey_path: Path) {
     fail Failure { trouble: :bad_input, message: "--out is the survey itself" }
   }
 
-  if is_same_file(out, "/dev/stdout") {
+  if is_standard_output(out) {
     fail Failure { trouble: :bad_input, message: "--out is standard output, where the report goes" }
   }
+}
+
+// /dev/tty stands for the terminal, but is a device of its own.
+fn is_standard_output(out: Path) -> Bool {
+  is_same_file(out, "/dev/stdout")
+    or (Terminal.is_terminal(:output) and is_same_file(out, "/dev/tty"))
 }
 
 fn is_same_file(out: Path, other: Path) -> Bool {
