@@ -22,13 +22,14 @@ expect_failure() {
   cmp frame earlier.frame
 }
 
-# Takes the limits to try, in KiB.
+# Takes the limits to try, in KiB. README.md says that 516 is enough.
 try_both_commands() {
   "$PROGRAM" write survey --limit 65535 --out whole.frame > whole.report
   "$PROGRAM" read whole.frame > whole.links
   for kib in "$@"; do
     limited write survey --limit 65535 --out frame
-    if [ "$code" = 0 ]; then
+    if ((kib >= 516)); then
+      test "$code" = 0
       cmp frame whole.frame
       cmp printed whole.report
     else
@@ -36,8 +37,30 @@ try_both_commands() {
     fi
 
     limited read whole.frame
-    if [ "$code" = 0 ]; then cmp printed whole.links; else expect_failure; fi
+    if ((kib >= 516)); then
+      test "$code" = 0
+      cmp printed whole.links
+    else
+      expect_failure
+    fi
   done
 }
 
-try_both_commands 500
+try_both_commands 0 1 64 500 {511..517} 600 1024 100000
+
+# A run that ends before it needs the old code fails as it would with no limit.
+kib=500
+limited write survey --limit 16 --out frame
+test "$code" = 1
+limited write survey --limit 17 --out frame --gateway 9
+test "$code" = 2
+limited read missing
+test "$code" = 2
+
+# The largest frame needs no more, even from a survey whose links take over a megabyte.
+awk 'BEGIN {
+  for (n = 0; n < 10000; n++) print "node", n, "Roof"
+  for (n = 0; n < 10000; n++)
+    for (step = 1; step <= 25 && n + step < 10000; step++) print "link", n, n + step, 100 - step
+}' > survey
+try_both_commands 515 516
