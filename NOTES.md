@@ -71,3 +71,6 @@ Rules 1 to 8 and 11 to 13 hold with gateways or without, and rules 1 to 10 and 1
 - The report goes to standard output after the frame is saved, so `--out` can't be standard output,
   under any name. Whenever standard output is a terminal, `/dev/tty` and links to it count as such
   names. Nor can `--out` be the survey itself. `/dev/null` is always allowed.
+- A limit on file size that's too low for the sandbox is reported only when the old code is needed.
+  So a mistake, a file that can't be read and a `--limit` that's too small all come first. A soft
+  limit is never raised.

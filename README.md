@@ -66,7 +66,7 @@ node, it's accepted, and its map replaces the earlier one.
 | 0 | It worked. `write` saved the frame and printed its whole report. |
 | 1 | The limit is too small, or `read` was given a damaged frame. |
 | 2 | The survey or the command line has a mistake, or a file can't be read. |
-| 3 | `write` couldn't save the frame, or `read` couldn't print its links. |
+| 3 | `write` couldn't save the frame, `read` couldn't print, or `ulimit -f` is too low. |
 | 4 | `write` **saved the frame,** but couldn't print its whole report. |
 
 A full, closed or broken standard output gives 4, as when a long report is piped to `head -1`.
@@ -74,6 +74,13 @@ A full, closed or broken standard output gives 4, as when a long report is piped
 
 After 1, 2 or 3 the earlier frame is still there, with one exception. If the disk fails at the last
 step of a save, as the folder is synced, the code is 3 and the file may hold either frame, whole.
+
+The old code's sandbox needs a file of 516 KiB in memory, however small the frame is. So any limit
+on file size has to be at least `ulimit -f 516` in bash. Under a lower one, both commands stop
+before they call the old code:
+
+    $ (ulimit -f 500; tmp/main read tmp/osona.frame)
+    meshmap: the limit on file size (ulimit -f) is 512000 bytes, and the old decoder's sandbox needs 528384
 
 ## Gateways
 A gateway is a node with an internet line. Name each one with `--gateway NODE` or `-g NODE`, in any
@@ -192,6 +199,8 @@ that the old writer's map is the survey's first links, and panics if it isn't.
 - The C code. The decoder is compared with beacon.h's rules on drawn bytes, including frames with a
   right size and checksum around any contents. test/sanitized.sh runs the decoder, the old writer
   and their glue under AddressSanitizer and UBSan, and is skipped where those don't work.
+- That 516 KiB is enough for the sandbox, and that a lower `ulimit -f` gives its message and exit
+  code 3. The size was measured on x86-64 Linux.
 - That a crash or a failing disk leaves the earlier frame or the new one.
 
 A survey of 10,000 nodes and 200,000 links usually takes under a second. Time grows with the length

@@ -1,6 +1,10 @@
 // The old writer and decoder, which are the C code in legacy/. legacy.c answers the port.
 import ./network { Link }
 
+// The sandbox passes each call through a file in memory of this size, however large the call is.
+// Stet doesn't document that, so it's measured, and test/file_size.sh checks that it's enough.
+pub const sandbox_file_bytes = 516 * 1024
+
 pub table Damage | message: Str {
   not_a_frame    | "it isn't a map frame"
   bad_version    | "its version is unknown"

@@ -3,6 +3,7 @@
 import cli
 import io
 import system
+import unix
 import ./frame
 import ./legacy { Legacy }
 import ./network { Link, Quality, lowest_quality }
@@ -114,6 +115,20 @@ fn read_survey(path: Path) -> Survey {
   }
 }
 
+// A call of the old code panics if its sandbox can't make its file, so this has to come first.
+fn check_file_size_limit() {
+  claim fails == any unix.Process.resource_limit(resource) returned :ok(allowed, _) {
+    resource is :file_size and allowed < legacy.sandbox_file_bytes
+  }
+
+  needed = legacy.sandbox_file_bytes
+  if unix.Process.resource_limit(:file_size) is :ok(allowed, _) and allowed < needed {
+    message = "the limit on file size (ulimit -f) is {allowed} bytes, "
+      + "and the old decoder's sandbox needs {needed}"
+    fail Failure { trouble: :lost_output, message }
+  }
+}
+
 // Saves the frame for this survey's links, once the old C code has agreed with it.
 fn write_map(
   links: [Link],
@@ -171,13 +186,14 @@ fn write_map(
     result.omitted == links.filter(link => not result.map.has(link))
   }
 
-  claim io.save called or plan.no_connected_map_fits(links, limit)
+  claim io.save called or plan.no_connected_map_fits(links, limit) or check_file_size_limit failed
   claim if fails failure {
     failure.trouble is :refused | :lost_output and io.save never returned _
   }
 
   chosen = plan.choose(links, limit, gateways, poor_below) catch e { fail refusal(e, limit) }
   bytes = frame.encode(chosen.map)
+  check_file_size_limit()
   decoded = Legacy.decode(bytes) catch damage {
     panic("the old decoder refused the new frame: {damage.message}")
   }
@@ -277,6 +293,7 @@ fn run_write(survey_path: Path, limit: u16, out: Path, gateways: [u16], poor_bel
 
 fn run_read(path: Path) {
   contents = read_file(path)
+  check_file_size_limit()
   links = Legacy.decode(contents) catch damage {
     fail Failure { trouble: :refused, message: "the old decoder refused it: {damage.message}" }
   }

@@ -2,6 +2,7 @@
 import sim
 import system { FakeDisk }
 import tasks
+import unix { FakeProcess }
 import server/scenarios { CommandResult, read_file_bytes, run_command, write_file }
 import ./model
 
@@ -145,7 +146,7 @@ test "two runs at once act as if one ran after the other" with scenarios {
 }
 
 test "nothing is written if the old code disagrees"
-    with Fs, Disk, FileInfo, FileControl = FakeDisk.new() {
+    with Fs, Disk, FileInfo, FileControl = FakeDisk.new(), unix.Process = FakeProcess.new() {
   if each(true, false) {
     Legacy.decode.answer_next(copy town_links[..3])
   } else {
@@ -817,4 +818,9 @@ test "when nothing can be printed, the exit code says whether the map was replac
     expect read_file_bytes("earlier") == Legacy.encode(town_links, 27)
     expect run_without_output("read earlier") == failed(3, "the output is incomplete: {reason}")
   })
+}
+
+test "a system that can't give its limit on file size doesn't stop a run" {
+  unix.Process.resource_limit.answer_next(:failed(:unsupported))
+  check_file_size_limit()
 }
