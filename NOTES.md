@@ -1,10 +1,12 @@
 # Notes
 
-## Open question
-Should a good spare come before a poor bypass? The ticket for `--poor-below` gives poor links only
-the room that the good ones leave, but rule 6 gives a spare no room while a bypass is left out. Rule
-6 is kept, so the order is the skeleton, good bypasses, poor bypasses, good spares and poor spares.
-A map may then hold a poor bypass and leave out a good spare. To reverse that, rule 6 has to change.
+## Open questions
+- Should a save that the disk fails to confirm have an exit code of its own? If the folder can't be
+  synced once the new frame has been renamed into place, `write` exits with 3, though the earlier
+  map has been replaced. It isn't 4, since a power cut could still lose the new frame.
+- Should `--out "$(tty)" > /dev/tty` be refused too? With the report sent to `/dev/tty`, the
+  terminal's own name isn't recognized as standard output, so the frame runs into the report and the
+  code is 0. It's left so because the ticket for `--out /dev/tty` keeps every other run as it was.
 
 ## Rules that must always hold
 1. A frame is never larger than any limit on my command line.
@@ -69,8 +71,8 @@ Rules 1 to 8 and 11 to 13 hold with gateways or without, and rules 1 to 10 and 1
   several bypasses before it stops being a single point of failure.
 - An omission names at most three points of failure, in order along the route, and counts the rest.
 - The report goes to standard output after the frame is saved, so `--out` can't be standard output,
-  under any name. Whenever standard output is a terminal, `/dev/tty` and links to it count as such
-  names. Nor can `--out` be the survey itself. `/dev/null` is always allowed.
+  under any name for the same file. Whenever standard output is a terminal, `/dev/tty` and links to
+  it are refused too. Nor can `--out` be the survey itself. `/dev/null` is always allowed.
 - A limit on file size that's too low for the sandbox is reported only when the old code is needed.
   So a mistake, a file that can't be read and a `--limit` that's too small all come first. A soft
   limit is never raised.

@@ -58,7 +58,8 @@ refused whatever the limit, and the `--out` file is neither made nor changed.
   frame.
 
 A survey that's cut exactly at the end of a line can't be told from a shorter one. If it lists a
-node, it's accepted, and its map replaces the earlier one.
+node, it's accepted, and its map replaces the earlier one. A survey that's still being written can
+look just like that, so **export it under another name, and then rename it** into place.
 
 ## Exit codes
 | Code | Meaning |
@@ -195,7 +196,9 @@ that the old writer's map is the survey's first links, and panics if it isn't.
 - The options' names and ranges, the messages, the frame's header and checksum, the rest of the
   report, and the `read` command.
 - That a repeated option is refused, so that the limit in the proofs is the only one given.
-- That `--out` is refused if it's the survey or standard output, and a gateway if it isn't listed.
+- That `--out` is refused if it's the survey or standard output, or `/dev/tty` at a terminal, and a
+  gateway if it isn't listed.
+- That a full, closed or broken standard output makes printing fail, and doesn't kill the program.
 - The C code. The decoder is compared with beacon.h's rules on drawn bytes, including frames with a
   right size and checksum around any contents. test/sanitized.sh runs the decoder, the old writer
   and their glue under AddressSanitizer and UBSan, and is skipped where those don't work.
