@@ -76,3 +76,4 @@ Rules 1 to 8 and 11 to 13 hold with gateways or without, and rules 1 to 10 and 1
 - A limit on file size that's too low for the sandbox is reported only when the old code is needed.
   So a mistake, a file that can't be read and a `--limit` that's too small all come first. A soft
   limit is never raised.
+- `write --help` attempts no write, so rule 13 doesn't apply to it. It exits with 0.

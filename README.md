@@ -142,7 +142,8 @@ The survey and the frame:
 - Nodes that are connected in the survey are connected in the frame.
 - It's never over `--limit`, and it's saved only to the `--out` file.
 - `write` exits with 0 or 4 just when the save has succeeded, and with 4 just when printing the
-  report then fails. A run that panics or is killed isn't covered.
+  report then fails. This leaves out `--help`, which exits with 0, and a run that panics or is
+  killed.
 - A limit is refused only if no map that fits would keep those nodes connected, and then nothing is
   saved. A limit over 65,535 counts as 65,535.
 - No frame is saved from a survey that has no `node` line, or whose last byte isn't a line feed.
