@@ -73,8 +73,7 @@ look just like that, so **export it under another name, and then rename it** int
 A full, closed or broken standard output gives 4, as when a long report is piped to `head -1`.
 `--out /dev/null` counts as a save.
 
-After 1, 2 or 3 the earlier frame is still there, with one exception. If the disk fails at the last
-step of a save, as the folder is synced, the code is 3 and the file may hold either frame, whole.
+After 1, 2 or 3 the earlier frame is still there, with one exception under Known limits.
 
 The old code's sandbox needs a file of 516 KiB in memory, however small the frame is. So any limit
 on file size has to be at least `ulimit -f 516` in bash. Under a lower one, both commands stop
@@ -131,6 +130,12 @@ The room then goes to these in turn, each by the same rules and ties as before:
 So a map of the same size may have more points of failure. The one above has 7, and without the
 option it has 1. Poor links still count in the table and in both exposures. The suggested limit is
 for a rerun with the same gateways and the same `--poor-below`. The option adds little or no time.
+
+## Known limits
+- **A save that the disk fails to confirm exits with 3,** though the map may have been replaced. If
+  the folder can't be synced at the last step of a save, the file holds either frame, whole.
+- **`--out "$(tty)" > /dev/tty` isn't refused.** The frame runs into the report at the terminal, and
+  the exit code is 0.
 
 ## How sure it is
 **Proved,** with or without gateways and `--poor-below`.
@@ -209,5 +214,5 @@ that the old writer's map is the survey's first links, and panics if it isn't.
 
 A survey of 10,000 nodes and 200,000 links usually takes under a second. Time grows with the length
 of the map's routes, so with as many links between the far ends of a single chain of 13,106 nodes,
-it takes about a minute. Gateways add up to 20 seconds at 200,000 links, since every link is weighed
+it takes about a minute. Gateways add about 24 seconds on a star of 200,000 links, since every link is weighed
 again for each bypass. With them, 2 million links took two minutes.
