@@ -5,13 +5,13 @@ import ./internet { Online, has_route }
 import ./network { Link, is_linked }
 import ./proofs/groups
 import ./tally { Tally }
-import ./weak_points { WeakPoint, WeakPoints, is_cut_off_by, separates }
+import ./weak_points { WeakPoint, WeakPoints, is_closed_after, separates }
 
 // The node still works, and had a route to a gateway. But now the working gateways are all in a
 // group that no working link leads out of, and the node isn't.
 pub spec fn cuts_off(failure: WeakPoint, node: u16, map: [Link], gateways: [u16]) -> Bool {
   failure != :node(node) and has_route(node, map, gateways) and any group: Set<u16> {
-    is_cut_off_by(failure, group, map)
+    is_closed_after(failure, group, map)
       and holds_working(group, gateways, failure)
       and not group.has(node)
   }

@@ -8,10 +8,10 @@ import ./skeleton
 // have a route to a gateway. So they're all connected, and a search of them starts at `internet`.
 pub data Online { internet: u16, links: List<Link> }
 
-// If the node had no route, all that the gateways reach would be a group that's cut off without it.
+// If the node had no route, all that the gateways reach would be a closed group without it.
 pub spec fn has_route(node: u16, map: [Link], gateways: [u16]) -> Bool {
   every group: Set<u16> {
-    if network.is_cut_off(group, map) and every gateway in gateways { group.has(gateway) } {
+    if network.is_closed(group, map) and every gateway in gateways { group.has(gateway) } {
       group.has(node)
     }
   }
@@ -40,7 +40,7 @@ pub fn served(map: [Link], gateways: [u16]) -> Set<u16> {
     }
 
     invariant every group: Set<u16> {
-      if network.is_cut_off(group, map) { skeleton.splits_no_part(group, parts) }
+      if network.is_closed(group, map) { skeleton.splits_no_part(group, parts) }
     }
 
     _ = parts.union(link.a, link.b)
@@ -58,7 +58,7 @@ pub fn served(map: [Link], gateways: [u16]) -> Set<u16> {
     if served_parts.has(part_of[link.a]) { found.extend([link.a, link.b]) }
   }
 
-  prove network.is_cut_off(found, map) and every gateway in gateways { found.has(gateway) }
+  prove network.is_closed(found, map) and every gateway in gateways { found.has(gateway) }
   found
 }
 

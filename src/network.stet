@@ -27,15 +27,15 @@ pub spec fn is_linked(node: u16, links: [Link]) -> Bool {
 }
 
 // No link leads out of the group.
-pub spec fn is_cut_off(group: Set<u16>, links: [Link]) -> Bool {
+pub spec fn is_closed(group: Set<u16>, links: [Link]) -> Bool {
   every link in links { group.has(link.a) == group.has(link.b) }
 }
 
 // Nodes that can reach each other in the survey can in the map too. If two couldn't, all that one
-// of them reaches in the map would be a group that's cut off there, but not in the survey.
+// of them reaches in the map would be a group that's closed there, but not in the survey.
 pub spec fn keeps_connected(map: [Link], survey: [Link]) -> Bool {
   every group: Set<u16> {
-    if is_cut_off(group, map) { is_cut_off(group, survey) }
+    if is_closed(group, map) { is_closed(group, survey) }
   }
 }
 

@@ -116,7 +116,7 @@ pub fn choose(
 
   tree = flagged(survey, is_kept, true)
   prove every group: Set<u16> {
-    if network.is_cut_off(group, tree) { skeleton.no_flagged_link_leaves(group, survey, is_kept) }
+    if network.is_closed(group, tree) { skeleton.no_flagged_link_leaves(group, survey, is_kept) }
   }
 
   prove network.keeps_connected(tree, survey)

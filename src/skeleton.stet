@@ -10,7 +10,7 @@ import ./proofs/groups
 pub fn find(links: [Link]) -> List<Bool> {
   claim result.size == links.size
   claim every group: Set<u16> {
-    if no_flagged_link_leaves(group, links, result) { network.is_cut_off(group, links) }
+    if no_flagged_link_leaves(group, links, result) { network.is_closed(group, links) }
   }
 
   // No map connects as much with fewer links, even if it may have links that these don't.

@@ -21,7 +21,7 @@ pub spec fn survives(link: Link, failure: WeakPoint) -> Bool {
 }
 
 // After this failure, no working link leads out of the group.
-pub spec fn is_cut_off_by(failure: WeakPoint, group: Set<u16>, map: [Link]) -> Bool {
+pub spec fn is_closed_after(failure: WeakPoint, group: Set<u16>, map: [Link]) -> Bool {
   every link in map {
     if survives(link, failure) { group.has(link.a) == group.has(link.b) }
   }
@@ -31,14 +31,14 @@ pub spec fn is_cut_off_by(failure: WeakPoint, group: Set<u16>, map: [Link]) -> B
 // ends.
 pub spec fn would_bypass(link: Link, point: WeakPoint, map: [Link]) -> Bool {
   survives(link, point) and any group: Set<u16> {
-    is_cut_off_by(point, group, map) and group.has(link.a) != group.has(link.b)
+    is_closed_after(point, group, map) and group.has(link.a) != group.has(link.b)
   }
 }
 
 // If this point failed, both nodes would still work, but the map would have no route between them.
 pub spec fn separates(point: WeakPoint, a: u16, b: u16, map: [Link]) -> Bool {
   point != :node(a) and point != :node(b) and any group: Set<u16> {
-    is_cut_off_by(point, group, map) and group.has(a) != group.has(b)
+    is_closed_after(point, group, map) and group.has(a) != group.has(b)
   }
 }
 

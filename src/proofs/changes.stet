@@ -193,9 +193,9 @@ proof fn order_of_links_is_ignored(before: BlockTree, after: BlockTree) {
   claim after.is_well_formed() and after.has_solid_blocks() and after.has_links_in_blocks()
 
   prove every failure: WeakPoint, group: Set<u16> {
-    if is_cut_off_by(failure, group, after.map) { after.splits_no_block(group, failure) }
+    if is_closed_after(failure, group, after.map) { after.splits_no_block(group, failure) }
   } by {
-    prove is_cut_off_by(failure, group, before.map)
+    prove is_closed_after(failure, group, before.map)
     prove every block in 0..after.places.size { after.holds_together(block, group, failure) } by {
       prove before.holds_together(block, group, failure)
     }

@@ -13,7 +13,7 @@ proof fn only_linked_nodes_are_cut_off(
   claim is_linked(node, online.links) and node != online.internet
 
   others = groups.nodes_where(other => other != node)
-  prove not network.is_cut_off(others, map)
+  prove not network.is_closed(others, map)
 }
 
 proof fn only_the_maps_own_points_cut_off(
@@ -27,14 +27,14 @@ proof fn only_the_maps_own_points_cut_off(
   require online.is_built_from(map, gateways),
     has_route(node, map, gateways),
     node != online.internet
-  require is_cut_off_by(failure, group, map),
+  require is_closed_after(failure, group, map),
     holds_working(group, gateways, failure),
     not group.has(node)
   claim not is_line(failure, online.internet) and failure != :node(online.internet)
   claim failure == :node(node) or separates(failure, node, online.internet, online.links)
 
   larger = groups.nodes_where(other => other == online.internet or group.has(other))
-  prove is_cut_off_by(failure, larger, online.links)
+  prove is_closed_after(failure, larger, online.links)
 }
 
 proof fn what_separates_cuts_off(
@@ -49,7 +49,8 @@ proof fn what_separates_cuts_off(
     is_linked(node, online.links),
     not is_line(failure, online.internet)
   require failure != :node(node), failure != :node(online.internet)
-  require is_cut_off_by(failure, group, online.links), group.has(node) != group.has(online.internet)
+  require is_closed_after(failure, group, online.links),
+    group.has(node) != group.has(online.internet)
   claim cuts_off(failure, node, map, gateways)
 
   prove is_linked(node, map) and has_route(node, map, gateways)
@@ -73,7 +74,7 @@ proof fn what_separates_cuts_off(
   }
 
   // So this is the group that `cuts_off` asks for.
-  prove is_cut_off_by(failure, unharmed, map)
+  prove is_closed_after(failure, unharmed, map)
     and holds_working(unharmed, gateways, failure)
     and not unharmed.has(node)
 }
@@ -94,7 +95,7 @@ proof fn is_separated_from_the_internet(
   if cuts_off(failure, node, map, gateways) {
     only_linked_nodes_are_cut_off(online, map, gateways, failure, node)
     prove every group: Set<u16> {
-      if is_cut_off_by(failure, group, map)
+      if is_closed_after(failure, group, map)
           and holds_working(group, gateways, failure)
           and not group.has(node) {
         not is_line(failure, online.internet)
@@ -108,7 +109,7 @@ proof fn is_separated_from_the_internet(
       and failure != :node(node)
       and failure != :node(online.internet) {
     prove every group: Set<u16> {
-      if is_cut_off_by(failure, group, online.links)
+      if is_closed_after(failure, group, online.links)
           and group.has(node) != group.has(online.internet) {
         cuts_off(failure, node, map, gateways)
       }
@@ -130,7 +131,7 @@ proof fn counts_are_true(exposure: Exposure, map: [Link], gateways: [u16], failu
 proof fn nobody_is_cut_off_without_gateways(map: [Link]) {
   claim every failure: WeakPoint { count_cut_off(failure, map, []) == 0 }
 
-  prove network.is_cut_off(groups.nodes_where(_ => false), map)
+  prove network.is_closed(groups.nodes_where(_ => false), map)
   prove every node: u16 { not has_route(node, map, []) }
 }
 

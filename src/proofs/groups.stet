@@ -24,7 +24,7 @@ pub spec fn nodes_where(is_member: fn(u16) -> Bool) -> Set<u16> {
   set_of(members)
 }
 
-// A node without a link in the map would be a group that's cut off there.
+// A node without a link in the map would be a closed group there.
 pub proof fn keeps_every_node(map: [Link], survey: [Link], node: u16) {
   require network.keeps_connected(map, survey)
   claim if every link in map { link.a != node and link.b != node } {
@@ -32,7 +32,7 @@ pub proof fn keeps_every_node(map: [Link], survey: [Link], node: u16) {
   }
 
   alone = nodes_where(other => other == node)
-  prove if network.is_cut_off(alone, map) { network.is_cut_off(alone, survey) }
+  prove if network.is_closed(alone, map) { network.is_closed(alone, survey) }
 }
 
 pub proof fn counts_each_once(nodes: [u16], is_member: fn(u16) -> Bool) {

@@ -69,7 +69,7 @@ proof fn cuts_just_what_it_separates(tree: BlockTree, point: WeakPoint, place: I
     prove every group: Set<u16> {
       if tree.is_working(place, point)
           and tree.is_working(0, point)
-          and is_cut_off_by(point, group, tree.map) {
+          and is_closed_after(point, group, tree.map) {
         tree.are_together(place, 0, group)
       }
     } by {
@@ -89,7 +89,7 @@ proof fn has_a_link(tree: BlockTree, place: Int) {
   if not network.is_linked(tree.node(place), tree.map) {
     absent = WeakPoint.link(Link { a: tree.node(place), b: tree.node(0), quality: 1 })
     alone = groups.nodes_where(node => node == tree.node(place))
-    prove is_cut_off_by(absent, alone, tree.map)
+    prove is_closed_after(absent, alone, tree.map)
     cuts_just_what_it_separates(tree, absent, place)
     climb_goes_down(tree, place, 0)
   }

@@ -1,5 +1,5 @@
 // Why each weak point that's found is a real one, and is found once. Every link lies within a
-// block, so all that's below a block is cut off if its top node fails, or its only link.
+// block, so all that's below a block is a closed group if its top node fails, or its only link.
 part of weak_points
 
 // The link leads from x to the top of its block, and is that block's link if it has only one.
@@ -85,7 +85,7 @@ spec fn BlockTree.is_way_out(self, point: WeakPoint, block: Int) -> Bool {
   @has(@parent(block)) and (not @is_working(@parent(block), point) or @is_broken(block, point))
 }
 
-// Finds the block that this point of the route cuts off, with just one of the two ends below it.
+// Finds the block that hangs from this point of the route, with just one of the two ends below it.
 spec fn BlockTree.block_behind(self, point: WeakPoint, x: Int, y: Int) -> Int {
   decreases max(x, 0) + max(y, 0)
 
@@ -170,7 +170,7 @@ proof fn finds_just_the_weak_points(tree: BlockTree, link: Link) {
   }
 
   prove every point: WeakPoint, group: Set<u16> {
-    if survives(link, point) and is_cut_off_by(point, group, tree.map) {
+    if survives(link, point) and is_closed_after(point, group, tree.map) {
       tree.between(x, y).has(point) or group.has(link.a) == group.has(link.b)
     }
   } by {

@@ -34,7 +34,7 @@ spec fn BlockTree.splits_no_block(self, group: Set<u16>, failure: WeakPoint) -> 
 
 spec fn BlockTree.has_solid_blocks(self) -> Bool {
   every failure: WeakPoint, group: Set<u16> {
-    if is_cut_off_by(failure, group, @map) { @splits_no_block(group, failure) }
+    if is_closed_after(failure, group, @map) { @splits_no_block(group, failure) }
   }
 }
 
@@ -131,7 +131,7 @@ proof fn merging_leaves_no_block_split(
   failure: WeakPoint,
 ) {
   require is_addition(before, link, lowest, after), before.has_solid_blocks()
-  require is_cut_off_by(failure, group, after.map)
+  require is_closed_after(failure, group, after.map)
   claim after.splits_no_block(group, failure)
 
   (x, y) = (before.place(link.a), before.place(link.b))
@@ -167,7 +167,7 @@ proof fn merging_keeps_blocks_solid(before: BlockTree, link: Link, lowest: Int, 
   claim after.has_solid_blocks()
 
   prove every failure: WeakPoint, group: Set<u16> {
-    if is_cut_off_by(failure, group, after.map) { after.splits_no_block(group, failure) }
+    if is_closed_after(failure, group, after.map) { after.splits_no_block(group, failure) }
   } by {
     merging_leaves_no_block_split(before, link, lowest, after, group, failure)
   }
@@ -181,7 +181,7 @@ proof fn visiting_leaves_no_block_split(
   failure: WeakPoint,
 ) {
   require is_visit(before, new, after), before.has_solid_blocks()
-  require is_cut_off_by(failure, group, after.map)
+  require is_closed_after(failure, group, after.map)
   claim after.splits_no_block(group, failure)
 
   visiting_keeps_the_form(before, new, after)
@@ -200,7 +200,7 @@ proof fn visiting_keeps_blocks_solid(before: BlockTree, new: Place, after: Block
   claim after.has_solid_blocks()
 
   prove every failure: WeakPoint, group: Set<u16> {
-    if is_cut_off_by(failure, group, after.map) { after.splits_no_block(group, failure) }
+    if is_closed_after(failure, group, after.map) { after.splits_no_block(group, failure) }
   } by {
     visiting_leaves_no_block_split(before, new, after, group, failure)
   }

@@ -58,14 +58,14 @@ proof fn a_link_joins_two_parts_at_most(links: [Link]) {
   }
 }
 
-// The part that one end is in is cut off in the map, so it is in the survey too.
+// The part that one end is in is closed in the map, so it is in the survey too.
 proof fn stays_within_parts(map: [Link], survey: [Link], link: Link) {
   require network.keeps_connected(map, survey), survey.has(link)
   claim is_within_parts(link, map)
 
   group = groups.nodes_where(node => part_of(map, node) == part_of(map, link.a))
   links_are_within_parts(map)
-  prove network.is_cut_off(group, map)
+  prove network.is_closed(group, map)
 }
 
 proof fn parts_lie_within(tree: [Link], map: [Link]) {
