@@ -40,7 +40,7 @@ pub data Exposure { cut_off_by: Map<WeakPoint, Tally> }
 
 pub spec fn Exposure.is_true_of(self, map: [Link], gateways: [u16]) -> Bool {
   (every _, tally in @cut_off_by { tally.count > 0 }) and every failure: WeakPoint, node: u16 {
-    weak_points.counts(@cut_off_by, failure, node) == cuts_off(failure, node, map, gateways)
+    weak_points.is_tallied(@cut_off_by, failure, node) == cuts_off(failure, node, map, gateways)
   }
 }
 
@@ -57,7 +57,7 @@ pub fn Exposure.of(map: [Link], gateways: [u16]) -> Exposure {
   var cut_off_by = WeakPoints.of(online.links).separated_from(online.internet)
   cut_off_by.retain((failure, _) => not is_line(failure, online.internet))
   prove every failure: WeakPoint, node: u16 {
-    weak_points.counts(cut_off_by, failure, node) == cuts_off(failure, node, map, gateways)
+    weak_points.is_tallied(cut_off_by, failure, node) == cuts_off(failure, node, map, gateways)
   } by {
     is_separated_from_the_internet(online, map, gateways, failure, node)
   }

@@ -62,7 +62,7 @@ fn standings_in(weak: WeakPoints) -> List<Standing> {
 
 // The link's ends have to be connected in the map. It's none if they have no route to a gateway.
 pub fn Relief.loop_of(self, link: Link) -> Loop? {
-  ends = [try @weak.place(link.a), try @weak.place(link.b)]
+  ends = try @weak.places_of_ends(link)
   var reached = copy ends, legs: [Leg?; 2] = [none, none]
   while reached[0] != reached[1] {
     side = if reached[0] > reached[1] { 0 } else { 1 }

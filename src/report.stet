@@ -67,14 +67,14 @@ fn headline(plan: Plan) -> Text {
   text + "{spare_count.with_noun("spare")}.\n"
 }
 
-fn poor_counts(map: [Link], survey: [Link], poor_below: Quality) -> Text {
+fn poor_counts(map: [Link], survey_links: [Link], poor_below: Quality) -> Text {
   spec poor_in_map = map.count(link => link.quality < poor_below)
-  spec poor_in_survey = survey.count(link => link.quality < poor_below)
+  spec poor_in_survey = survey_links.count(link => link.quality < poor_below)
   claim result
     == "Below quality {poor_below}: {poor_in_map} in this map, {poor_in_survey} in the survey.\n"
 
   in_map = map.count(link => link.is_poor(poor_below))
-  in_survey = survey.count(link => link.is_poor(poor_below))
+  in_survey = survey_links.count(link => link.is_poor(poor_below))
   "Below quality {poor_below}: {in_map} in this map, {in_survey} in the survey.\n"
 }
 

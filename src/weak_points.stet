@@ -3,6 +3,10 @@
 // A block is a part of the map that no single node's failure can split. Blocks meet at the nodes
 // that are weak points, and a block of just one link is a weak point itself. A new link makes a
 // loop, which merges all the blocks between its ends.
+//
+// Every run uses `bypassed_by` and `count`. Only a run with gateways uses `branches`, which shows
+// the blocks to relief.stet, and `separated_from`, which tells exposure.stet who's behind each
+// point.
 part proofs/block_tree, proofs/changes, proofs/misses_none, proofs/invents_none, proofs/handing_up
 
 import graph { UnionFind }
@@ -147,10 +151,9 @@ fn WeakPoints.visit(edit self, node: u16, uplink: Uplink?) {
   proof visiting_keeps_links_in_blocks(before, Place { node, uplink }, @tree())
 }
 
-pub fn WeakPoints.place(self, node: u16) -> Size? { @place_of.get(node) }
-
-fn WeakPoints.place_of_node(self, node: u16) -> Size {
-  @place_of.get(node) else panic("the link's ends aren't in the map")
+// The places of the link's two ends, or none if either isn't in the map.
+pub fn WeakPoints.places_of_ends(self, link: Link) -> [Size; 2]? {
+  [try @place_of.get(link.a), try @place_of.get(link.b)]
 }
 
 // What every route between two nodes passes through, in order.
@@ -166,7 +169,7 @@ fn WeakPoints.route_between(edit self, link: Link) -> Route {
   claim result.weak_points == tree.between(a, b)
   claim tree.are_blocks_between(a, b, result.blocks)
 
-  var ends = [@place_of_node(link.a), @place_of_node(link.b)]
+  var ends = @places_of_ends(link) else panic("the link's ends aren't in the map")
   var halves = [Route {}, Route {}]
   while ends[0] != ends[1] {
     // The two halves so far, with the route between `ends`, make up the whole route.
@@ -267,7 +270,8 @@ pub fn WeakPoints.branches(self) -> List<Branch> {
   })
 }
 
-pub spec fn counts(tallies: Map<WeakPoint, Tally>, point: WeakPoint, node: u16) -> Bool {
+// The node is in this point's tally.
+pub spec fn is_tallied(tallies: Map<WeakPoint, Tally>, point: WeakPoint, node: u16) -> Bool {
   tallies.get(point) is some(tally) and tally.nodes.has(node)
 }
 
@@ -276,7 +280,7 @@ pub spec fn counts(tallies: Map<WeakPoint, Tally>, point: WeakPoint, node: u16) 
 pub fn WeakPoints.separated_from(self, root: u16) -> Map<WeakPoint, Tally> {
   claim every _, tally in result { tally.count > 0 }
   claim every point: WeakPoint, node: u16 {
-    counts(result, point, node)
+    is_tallied(result, point, node)
       == (network.is_linked(node, @map) and separates(point, node, root, @map))
   }
 
@@ -291,7 +295,7 @@ pub fn WeakPoints.separated_from(self, root: u16) -> Map<WeakPoint, Tally> {
   spec var holders = range_list(0, @places.size)
   for at in reverse 1..@places.size {
     invariant tree.hangs_from_root(at)
-    invariant are_held(tree, holders, at, loads) and are_counted(tree, holders, found)
+    invariant are_held(tree, holders, at, loads) and are_tallied(tree, holders, found)
     invariant every load in loads { load.count > 0 }
     invariant every _, tally in found { tally.count > 0 }
 
@@ -299,9 +303,9 @@ pub fn WeakPoints.separated_from(self, root: u16) -> Map<WeakPoint, Tally> {
     prove uplink.parent == tree.top(at)
     proof steps_up(tree, at)
     load = loads[at]
-    if not uplink.is_bypassed { count_for(edit found, :link(uplink.link), load) }
+    if not uplink.is_bypassed { add_to_tally(edit found, :link(uplink.link), load) }
     if uplink.parent != 0 {
-      count_for(edit found, :node(@places[uplink.parent].node), load)
+      add_to_tally(edit found, :node(@places[uplink.parent].node), load)
     }
 
     loads[uplink.parent].add(load)
@@ -309,20 +313,20 @@ pub fn WeakPoints.separated_from(self, root: u16) -> Map<WeakPoint, Tally> {
   }
 
   prove every point: WeakPoint, node: u16 {
-    counts(found, point, node)
+    is_tallied(found, point, node)
       == (network.is_linked(node, @map) and separates(point, node, root, @map))
   } by {
-    counts_just_what_is_separated(tree, holders, found, point, node)
+    tallies_just_what_is_separated(tree, holders, found, point, node)
   }
 
   found
 }
 
-fn count_for(edit found: Map<WeakPoint, Tally>, point: WeakPoint, load: Tally) {
-  proved require every node in load.nodes { not counts(found, point, node) }
+fn add_to_tally(edit found: Map<WeakPoint, Tally>, point: WeakPoint, load: Tally) {
+  proved require every node in load.nodes { not is_tallied(found, point, node) }
   claim every other: WeakPoint, node: u16 {
-    counts(found, other, node)
-      == (counts(old found, other, node) or (other == point and load.nodes.has(node)))
+    is_tallied(found, other, node)
+      == (is_tallied(old found, other, node) or (other == point and load.nodes.has(node)))
   }
 
   found.get_or_insert(point, Tally.of([])).add(load)

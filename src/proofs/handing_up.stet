@@ -25,13 +25,13 @@ spec fn are_held(tree: BlockTree, holders: [Int], left: Int, loads: [Tally]) -> 
     }
 }
 
-spec fn are_counted(tree: BlockTree, holders: [Int], found: Map<WeakPoint, Tally>) -> Bool {
+spec fn are_tallied(tree: BlockTree, holders: [Int], found: Map<WeakPoint, Tally>) -> Bool {
   every point: WeakPoint, node: u16 {
     if holders.get(tree.place(node)) is some(holder) {
       Int(tree.is_cut_by(point, tree.place(node)))
-        == Int(counts(found, point, node)) + Int(tree.is_cut_by(point, holder))
+        == Int(is_tallied(found, point, node)) + Int(tree.is_cut_by(point, holder))
     } else {
-      not counts(found, point, node)
+      not is_tallied(found, point, node)
     }
   }
 }
@@ -95,7 +95,7 @@ proof fn has_a_link(tree: BlockTree, place: Int) {
   }
 }
 
-proof fn counts_just_what_is_separated(
+proof fn tallies_just_what_is_separated(
   tree: BlockTree,
   holders: [Int],
   found: Map<WeakPoint, Tally>,
@@ -103,9 +103,9 @@ proof fn counts_just_what_is_separated(
   node: u16,
 ) {
   require tree.is_well_formed(), tree.has_solid_blocks(), tree.has_links_in_blocks()
-  require tree.has(0), tree.hangs_from_root(1), are_counted(tree, holders, found)
+  require tree.has(0), tree.hangs_from_root(1), are_tallied(tree, holders, found)
   require holders.size == tree.places.size, every holder in holders { holder == 0 }
-  claim counts(found, point, node)
+  claim is_tallied(found, point, node)
     == (network.is_linked(node, tree.map) and separates(point, node, tree.node(0), tree.map))
 
   place = tree.place(node)
