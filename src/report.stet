@@ -7,11 +7,8 @@ import ./network { Link, Quality }
 import ./plan { Plan }
 import ./skeleton
 import ./survey { Survey }
-import ./tally { Tally }
+import ./tally { Tally, max_named }
 import ./weak_points { WeakPoint, WeakPoints }
-
-// A long loop can bypass thousands of weak points, so the rest are only counted.
-const max_named = 3
 
 // `old_map` is what the old writer would have sent at the same limit.
 pub fn describe(
@@ -152,13 +149,11 @@ fn worst_first(in_map: Exposure, map: [Link]) -> List<WeakPoint> {
 
 fn risk(survey: Survey, failure: WeakPoint, cut_off: Tally, count_in_survey: Size) -> Text {
   counts = "{cut_off.count} in this map, {count_in_survey} in the survey"
-  "Losing {name(survey, failure)} cuts off {counts}.\n  {node_list(survey, cut_off)}\n"
+  "Losing {point_name(survey, failure)} cuts off {counts}.\n  {node_list(survey, cut_off)}\n"
 }
 
 fn node_list(survey: Survey, nodes: Tally) -> Text {
-  names = nodes.lowest.map(node => "{node} ({survey.name(node)})").join(", ")
-  rest = nodes.count - nodes.lowest.size
-  if rest > 0 { "{names} and {rest} more" } else { names }
+  name_some(nodes.lowest, nodes.count, node => node_name(survey, node))
 }
 
 fn omissions(survey: Survey, plan: Plan) -> Text {
@@ -194,14 +189,21 @@ fn reason(survey: Survey, bypassed: [WeakPoint]) -> Text {
     return "Spare: no single failure separates its ends in this map."
   }
 
-  names = bypassed.first_items(max_named).map(point => name(survey, point)).join(", ")
-  rest = if bypassed.size > max_named { " and {bypassed.size - max_named} more" } else { "" }
-  "No room: it would bypass {names}{rest}."
+  names = name_some(bypassed, bypassed.size, point => point_name(survey, point))
+  "No room: it would bypass {names}."
 }
 
-fn name(survey: Survey, point: WeakPoint) -> Text {
+// Names the first few of `count` things, and counts the rest. `items` needs only those few.
+fn name_some<T>(items: [T], count: Size, name: fn(T) -> Text) -> Text {
+  names = items.first_items(max_named).map(name).join(", ")
+  if count > max_named { "{names} and {count - max_named} more" } else { names }
+}
+
+fn point_name(survey: Survey, point: WeakPoint) -> Text {
   match point {
-    :node(node) => "node {node} ({survey.name(node)})"
+    :node(node) => "node {node_name(survey, node)}"
     :link(link) => "link {link.a}-{link.b}"
   }
 }
+
+fn node_name(survey: Survey, node: u16) -> Text { "{node} ({survey.name(node)})" }

@@ -1,6 +1,7 @@
 // A set of nodes, of which only the count and the few that a report names are kept.
 
-const max_named = 3
+// A list in the report could have thousands of items, so it names this many and counts the rest.
+pub const max_named = 3
 
 // `lowest` has the lowest numbers, in ascending order. For proofs, `nodes` has them all.
 pub type Tally {
