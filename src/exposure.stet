@@ -2,7 +2,7 @@
 part proofs/cut_off
 
 import ./internet { Online, has_route }
-import ./network { Link, is_linked }
+import ./network { Link, is_linked, possible_nodes }
 import ./proofs/groups
 import ./tally { Tally }
 import ./weak_points { WeakPoint, WeakPoints, is_closed_after, separates }
@@ -22,7 +22,7 @@ spec fn holds_working(group: Set<u16>, gateways: [u16], failure: WeakPoint) -> B
 }
 
 pub spec fn count_cut_off(failure: WeakPoint, map: [Link], gateways: [u16]) -> Int {
-  range_list(0, 65_536).count(node => cuts_off(failure, u16.wrap(node), map, gateways))
+  range_list(0, possible_nodes).count(node => cuts_off(failure, u16.wrap(node), map, gateways))
 }
 
 // Each failure cuts off as many nodes in the map as in the survey. None can cut off fewer in a map

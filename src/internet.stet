@@ -1,8 +1,8 @@
 // Joins the gateways to one made-up node, the internet. A route to any gateway is then a route to
 // that node, so the weak points between the two are the failures that would cut it.
 import graph { UnionFind }
-import ./network { Link, is_linked }
-import ./skeleton
+import ./network { Link, is_linked, possible_nodes }
+import ./proofs/groups
 
 // `links` has a line from `internet` to each gateway that has a link, and then the map's links that
 // have a route to a gateway. So they're all connected, and a search of them starts at `internet`.
@@ -40,13 +40,13 @@ pub fn served(map: [Link], gateways: [u16]) -> Set<u16> {
     }
 
     invariant every group: Set<u16> {
-      if network.is_closed(group, map) { skeleton.splits_no_part(group, parts) }
+      if network.is_closed(group, map) { groups.splits_no_part(group, parts) }
     }
 
     _ = parts.union(link.a, link.b)
   }
 
-  part_of = parts.labels(65_536)
+  part_of = parts.labels(possible_nodes)
   served_parts = Set.of(gateways.map(gateway => part_of[gateway]))
   var found = Set.of(gateways)
   for done, link in map {
@@ -62,7 +62,7 @@ pub fn served(map: [Link], gateways: [u16]) -> Set<u16> {
   found
 }
 
-// The map can't link all 65,536 nodes, which would be far too many for a frame.
+// The map can't link every possible node, which would be far too many for a frame.
 pub fn connect(map: [Link], gateways: [u16]) -> Online {
   proved require network.repeats_no_pair(map)
   claim network.repeats_no_pair(result.links)

@@ -1,5 +1,8 @@
 // The words that every module uses for the network.
 
+// A node's number is a u16.
+pub const possible_nodes = 65_536
+
 // The percentage of probes that got through.
 pub type Quality = u8 where 1 <= it <= 100
 

@@ -3,7 +3,7 @@
 part proofs/skeleton
 
 import graph { UnionFind }
-import ./network { Link, best_first }
+import ./network { Link, best_first, possible_nodes }
 import ./proofs/groups
 
 // Returns a flag for each link, which is set if it's in the skeleton.
@@ -28,12 +28,12 @@ pub fn find(links: [Link]) -> List<Bool> {
     }
 
     invariant every group: Set<u16> {
-      if no_flagged_link_leaves(group, links, is_chosen) { splits_no_part(group, parts) }
+      if no_flagged_link_leaves(group, links, is_chosen) { groups.splits_no_part(group, parts) }
     }
 
     // `tree` has the chosen links, and each of them made one part fewer.
     invariant every node: Int { parts.smallest_in_set(node) == part_of(tree, node) }
-    invariant part_count(tree) == node_count - tree.size
+    invariant part_count(tree) == possible_nodes - tree.size
     invariant is_chosen.count(flag => flag) <= tree.size
     invariant every link in tree { links.has(link) }
 
@@ -56,11 +56,5 @@ pub fn find(links: [Link]) -> List<Bool> {
 pub spec fn no_flagged_link_leaves(group: Set<u16>, links: [Link], flags: [Bool]) -> Bool {
   flags.size == links.size and every at, link in links {
     if flags[at] { group.has(link.a) == group.has(link.b) }
-  }
-}
-
-pub spec fn splits_no_part(group: Set<u16>, parts: UnionFind) -> Bool {
-  every a: u16, b: u16 {
-    if parts.smallest_in_set(a) == parts.smallest_in_set(b) { group.has(a) == group.has(b) }
   }
 }

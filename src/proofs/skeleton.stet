@@ -3,8 +3,6 @@
 // that connects the survey is left with no more parts than the skeleton.
 part of skeleton
 
-const node_count = 65_536
-
 // A part goes by the lowest number of a node in it.
 spec fn part_of(links: [Link], node: Int) -> Int {
   claim result <= node and (node < 0 or result >= 0)
@@ -16,7 +14,7 @@ spec fn part_of(links: [Link], node: Int) -> Int {
 }
 
 spec fn part_count(links: [Link]) -> Int {
-  range_list(0, node_count).count(node => part_of(links, node) == node)
+  range_list(0, possible_nodes).count(node => part_of(links, node) == node)
 }
 
 spec fn is_within_parts(link: Link, map: [Link]) -> Bool {
@@ -40,7 +38,7 @@ proof fn count_after_adding(links: [Link], link: Link) {
 
   parts_name_themselves(links)
   count_differs_at(
-    range_list(0, node_count),
+    range_list(0, possible_nodes),
     max(part_of(links, link.a), part_of(links, link.b)),
     node => part_of(links, node) == node,
     node => part_of(links + [link], node) == node,
@@ -48,8 +46,8 @@ proof fn count_after_adding(links: [Link], link: Link) {
 }
 
 proof fn a_link_joins_two_parts_at_most(links: [Link]) {
-  claim part_count(links) >= node_count - links.size
-  claim part_count(links) <= node_count
+  claim part_count(links) >= possible_nodes - links.size
+  claim part_count(links) <= possible_nodes
 
   if links.last() is some(last) {
     earlier = links[..links.size - 1]
@@ -76,7 +74,7 @@ proof fn parts_lie_within(tree: [Link], map: [Link]) {
 }
 
 proof fn no_smaller_map_connects(tree: [Link], map: [Link], survey: [Link]) {
-  require part_count(tree) == node_count - tree.size
+  require part_count(tree) == possible_nodes - tree.size
   require every link in tree { survey.has(link) }
   require network.keeps_connected(map, survey)
   claim tree.size <= map.size
