@@ -19,7 +19,7 @@ test "a worse link that closes a long loop beats a better one that closes a shor
 
 test "it matches trying every link at every step" (seed: u64) {
   survey = model.random_links(seed, 8, 16)
-  in_skeleton = skeleton.find(survey)
+  in_skeleton = network.flags_for(skeleton.find(survey), survey)
   var map = network.flagged(survey, in_skeleton, true), expected = List<Int>()
   loop {
     var best = (0, 0, 0)

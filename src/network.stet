@@ -56,6 +56,20 @@ pub spec fn are_flagged(chosen: [Link], links: [Link], flags: [Bool]) -> Bool {
   flags.size == links.size and every at, link in links { chosen.has(link) == flags[at] }
 }
 
+// A flag for each of the links, which is set if it's one of the chosen.
+pub fn flags_for(chosen: [Link], links: [Link]) -> List<Bool> {
+  proved require repeats_no_pair(chosen) and repeats_no_pair(links)
+  proved require every link in chosen { links.has(link) }
+  claim are_flagged(chosen, links, result) and result.count(flag => flag) == chosen.size
+
+  in_chosen = Set.of(chosen)
+  flags = links.map(link => in_chosen.has(link))
+  spec found = links.filter(link => in_chosen.has(link))
+  proof pigeonhole(chosen, link => link, found)
+  proof pigeonhole(found, link => link, chosen)
+  flags
+}
+
 // The links whose flag is `wanted`.
 pub fn flagged(links: [Link], flags: [Bool], wanted: Bool) -> List<Link> {
   require flags.size == links.size

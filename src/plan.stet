@@ -103,23 +103,18 @@ pub fn choose(
 
   claim if succeeds { result.skeleton.size <= result.matching_size }
   claim if succeeds {
-    result.skeleton == flagged(survey, skeleton.find(survey), true)
+    result.skeleton == skeleton.find(survey)
       and result.matching_size
         == result.skeleton.size
           + protection.rank(survey, result.skeleton, gateways, poor_below).size
   }
 
-  var is_kept = skeleton.find(survey)
-  skeleton_size = is_kept.count(flag => flag)
+  tree = skeleton.find(survey)
+  skeleton_size = tree.size
   room = frame.capacity(limit) else fail TooSmall { skeleton_size }
   if skeleton_size > room { fail TooSmall { skeleton_size } }
 
-  tree = flagged(survey, is_kept, true)
-  prove every group: Set<u16> {
-    if network.is_closed(group, tree) { skeleton.no_flagged_link_leaves(group, survey, is_kept) }
-  }
-
-  prove network.keeps_connected(tree, survey)
+  var is_kept = network.flags_for(tree, survey)
   protective = protection.rank(survey, tree, gateways, poor_below)
   backups = bypasses.pick(survey, tree, edit is_kept, room - skeleton_size, protective, poor_below)
   keep_first(edit is_kept, best_first(survey), room)

@@ -83,7 +83,7 @@ fn measure(title: Str, map: [Link], node_count: Size) -> Text {
   proved require network.repeats_no_pair(map)
 
   // Each node starts as a part of its own, and each link of a skeleton joins two parts.
-  parts = node_count - skeleton.find(map).count(flag => flag)
+  parts = node_count - skeleton.find(map).size
   row(title, "{map.size}", "{parts}", "{WeakPoints.of(map).count()}")
 }
 

@@ -62,7 +62,7 @@ expect report_for(each(street, "node 1 Mas\n"), 6).ends_with("\n\nNothing was le
 
 test "every omitted link is listed, with a reason that's true" (seed: u64, extra: u8) {
   links = model.any_survey(seed)
-  room = skeleton.find(links).count(flag => flag) + Int(extra) % 5
+  room = skeleton.find(links).size + Int(extra) % 5
   map = plan.choose(links, u16(7 + 5 * room)).map
   expected = links.filter(link => not map.has(link)).map(link => model.omission(map, link))
   expect report_for(model.text_of(links), room).lines()[8..] == expected.join("").lines()
@@ -102,7 +102,7 @@ test "a gateway without links has a route, and gives nobody else one" {
 test "just the failures that cut a node off are listed, with true counts" (seed: u64, extra: u8) {
   links = model.any_survey(seed)
   gateways = model.any_gateways(seed, links)
-  room = skeleton.find(links).count(flag => flag) + Int(extra) % 5
+  room = skeleton.find(links).size + Int(extra) % 5
   map = plan.choose(links, u16(7 + 5 * room), gateways).map
   section = report_for(model.text_of(links), room, gateways).split_text("\n\n").list()[2].lines()
   (in_map, in_survey) = (model.exposure(map, gateways), model.exposure(links, gateways))

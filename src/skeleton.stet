@@ -6,16 +6,15 @@ import graph { UnionFind }
 import ./network { Link, best_first, possible_nodes }
 import ./proofs/groups
 
-// Returns a flag for each link, which is set if it's in the skeleton.
-pub fn find(links: [Link]) -> List<Bool> {
-  claim result.size == links.size
-  claim every group: Set<u16> {
-    if no_flagged_link_leaves(group, links, result) { network.is_closed(group, links) }
-  }
+// Returns the skeleton's links, in the order that they were given.
+pub fn find(links: [Link]) -> List<Link> {
+  claim network.keeps_connected(result, links)
+  claim every link in result { links.has(link) }
+  claim if network.repeats_no_pair(links) { network.repeats_no_pair(result) }
 
   // No map connects as much with fewer links, even if it may have links that these don't.
   claim every map: List<Link> {
-    if network.keeps_connected(map, links) { result.count(flag => flag) <= map.size }
+    if network.keeps_connected(map, links) { result.size <= map.size }
   }
 
   var is_chosen = List.filled(links.size, false), parts = UnionFind.new()
@@ -50,10 +49,15 @@ pub fn find(links: [Link]) -> List<Bool> {
     no_smaller_map_connects(tree, map, links)
   }
 
-  is_chosen
+  chosen = network.flagged(links, is_chosen, true)
+  prove every group: Set<u16> {
+    if network.is_closed(group, chosen) { no_flagged_link_leaves(group, links, is_chosen) }
+  }
+
+  chosen
 }
 
-pub spec fn no_flagged_link_leaves(group: Set<u16>, links: [Link], flags: [Bool]) -> Bool {
+spec fn no_flagged_link_leaves(group: Set<u16>, links: [Link], flags: [Bool]) -> Bool {
   flags.size == links.size and every at, link in links {
     if flags[at] { group.has(link.a) == group.has(link.b) }
   }

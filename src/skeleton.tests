@@ -9,12 +9,12 @@ test "a loop loses its worst link" {
     Link { a: 3, b: 1, quality: 80 },
   ]
 
-  expect find(links) == [false, true, true]
+  expect find(links) == links[1..]
 }
 
 test "a tie goes to the earlier link, and each island gets a skeleton" {
   expect find(model.links_between([(1, 2), (2, 3), (3, 1), (0, 65_535)]))
-    == [true, true, false, true]
+    == model.links_between([(1, 2), (2, 3), (0, 65_535)])
 }
 
 fn size_then_weakness(links: [Link]) -> (Int, Int) {
@@ -23,11 +23,8 @@ fn size_then_weakness(links: [Link]) -> (Int, Int) {
 
 test "no connecting map is smaller, or as small and better" (seed: u64) {
   links = model.random_links(seed, 6, 8)
-  var chosen = List<Link>()
-  for at, is_chosen in find(links) {
-    if is_chosen { chosen.push(links[at]) }
-  }
-
+  chosen = find(links)
+  expect chosen == links.filter(link => chosen.has(link))
   expect model.connects(chosen, links)
   expect size_then_weakness(chosen) == model.connecting_maps(links).map(size_then_weakness).min()
 }
