@@ -1,5 +1,6 @@
 // Ranks the links that would give the skeleton backup routes.
-import ./network { Link, Quality, lowest_quality }
+import ./network { Link, Quality }
+import ./settings { Settings }
 import ./weak_points { WeakPoints, is_spare }
 
 // `gain` is how many weak points the link bypassed when that was last worked out.
@@ -14,9 +15,9 @@ spec fn is_waiting(at: Int, candidates: Heap<Candidate>) -> Bool {
   any candidate in candidates.items() { candidate.at == at }
 }
 
-spec fn are_in_order(candidates: Heap<Candidate>, survey: [Link], poor_below: Quality) -> Bool {
+spec fn are_in_order(candidates: Heap<Candidate>, survey: [Link], settings: Settings) -> Bool {
   is_heap(candidates.items(), is_better) and every candidate in candidates.items() {
-    candidate.at < survey.size and candidate.is_good == (survey[candidate.at].quality >= poor_below)
+    candidate.at < survey.size and candidate.is_good == settings.is_good(survey[candidate.at])
   }
 }
 
@@ -25,8 +26,8 @@ pub spec fn are_needed(skeleton: [Link], backups: [Link]) -> Bool {
   every at, link in backups { not is_spare(link, skeleton + backups[..at]) }
 }
 
-pub spec fn no_good_bypass_is_left(survey: [Link], map: [Link], poor_below: Quality) -> Bool {
-  every link in survey { link.quality < poor_below or is_spare(link, map) }
+pub spec fn no_good_bypass_is_left(survey: [Link], map: [Link], settings: Settings) -> Bool {
+  every link in survey { not settings.is_good(link) or is_spare(link, map) }
 }
 
 // No poor backup was chosen while one of the survey's good links would still bypass a weak point.
@@ -34,11 +35,10 @@ pub spec fn poor_ones_waited(
   survey: [Link],
   skeleton: [Link],
   backups: [Link],
-  poor_below: Quality,
+  settings: Settings,
 ) -> Bool {
   every at, link in backups {
-    link.quality >= poor_below
-      or no_good_bypass_is_left(survey, skeleton + backups[..at], poor_below)
+    settings.is_good(link) or no_good_bypass_is_left(survey, skeleton + backups[..at], settings)
   }
 }
 
@@ -50,19 +50,19 @@ pub fn pick(
   skeleton: [Link],
   edit is_kept: [Bool],
   room: Size,
-  preferred: [Link] = [],
-  poor_below: Quality = lowest_quality,
+  preferred: [Link],
+  settings: Settings,
 ) -> List<Link> {
   proved require network.repeats_no_pair(survey) and network.repeats_no_pair(skeleton)
   proved require network.are_flagged(skeleton, survey, is_kept)
   proved require are_needed(skeleton, preferred) and every link in preferred { survey.has(link) }
-  proved require poor_ones_waited(survey, skeleton, preferred, poor_below)
+  proved require poor_ones_waited(survey, skeleton, preferred, settings)
   claim result.starts_with(preferred.first_items(room))
   claim every link in result { survey.has(link) }
   claim network.are_flagged(skeleton + result, survey, is_kept)
   claim is_kept.count(flag => flag) == (old is_kept).count(flag => flag) + result.size
   claim result.size <= room and are_needed(skeleton, result)
-  claim poor_ones_waited(survey, skeleton, result, poor_below)
+  claim poor_ones_waited(survey, skeleton, result, settings)
 
   // It only stops short when no link bypasses anything.
   claim result.size == room or every link in survey { is_spare(link, skeleton + result) }
@@ -84,12 +84,12 @@ pub fn pick(
       candidate.at < at and not is_kept[candidate.at]
     }
 
-    invariant are_in_order(candidates, survey, poor_below)
+    invariant are_in_order(candidates, survey, settings)
     invariant every other in 0..at { is_kept[other] or is_waiting(other, candidates) }
 
     if is_kept[at] { continue }
     gain = weak.bypassed_by(link).size
-    is_good = not link.is_poor(poor_below)
+    is_good = not settings.is_poor(link)
     candidates.push(Candidate { at, is_good, gain, quality: link.quality }, is_better)
   }
 
@@ -107,8 +107,8 @@ pub fn pick(
     invariant every at, link in survey { is_waiting(at, candidates) or is_spare(link, weak.map) }
 
     // So a poor link only comes first once every good one is spare.
-    invariant are_in_order(candidates, survey, poor_below)
-    invariant poor_ones_waited(survey, skeleton, picked, poor_below)
+    invariant are_in_order(candidates, survey, settings)
+    invariant poor_ones_waited(survey, skeleton, picked, settings)
 
     best = candidates.pop(is_better) else break
     prove (candidates.items() + [best]).all_distinct(candidate => candidate.at)
@@ -133,17 +133,16 @@ pub fn all_good(
   survey: [Link],
   skeleton: [Link],
   preferred: [Link],
-  poor_below: Quality,
+  settings: Settings,
 ) -> List<Link> {
   proved require network.repeats_no_pair(survey) and network.repeats_no_pair(skeleton)
   proved require are_needed(skeleton, preferred)
-  proved require every link in preferred { survey.has(link) and link.quality >= poor_below }
-  claim every link in result { survey.has(link) and link.quality >= poor_below }
-  claim are_needed(skeleton, result)
-    and no_good_bypass_is_left(survey, skeleton + result, poor_below)
+  proved require every link in preferred { survey.has(link) and settings.is_good(link) }
+  claim every link in result { survey.has(link) and settings.is_good(link) }
+  claim are_needed(skeleton, result) and no_good_bypass_is_left(survey, skeleton + result, settings)
 
-  good = network.flagged(survey, survey.map(link => not link.is_poor(poor_below)), true)
+  good = network.flagged(survey, survey.map(link => not settings.is_poor(link)), true)
   in_skeleton = Set.of(skeleton)
   var is_kept = good.map(link => in_skeleton.has(link))
-  pick(good, skeleton, edit is_kept, Size.largest(), preferred)
+  pick(good, skeleton, edit is_kept, Size.largest(), preferred, settings)
 }

@@ -4,7 +4,14 @@ import ./skeleton
 // The positions of the links that are picked, in order.
 fn picked(survey: [Link], in_skeleton: [Bool], room: Size) -> List<Int> {
   var is_kept = copy in_skeleton
-  links = pick(survey, network.flagged(survey, in_skeleton, true), edit is_kept, room)
+  links = pick(
+    survey,
+    network.flagged(survey, in_skeleton, true),
+    edit is_kept,
+    room,
+    [],
+    Settings { limit: 0 },
+  )
   links.map(link => survey.find(link) else panic("it isn't in the survey"))
 }
 

@@ -6,9 +6,10 @@ import system
 import unix
 import ./frame
 import ./legacy { Legacy }
-import ./network { Link, Quality, lowest_quality }
+import ./network { Link, Quality }
 import ./plan
 import ./report
+import ./settings { Settings }
 import ./survey { Survey }
 
 // Fits a map of a mesh network into one small frame.
@@ -58,6 +59,15 @@ WriteOptions is cli.Cli {
   poor_below as "-p --poor-below QUALITY"
 }
 
+fn WriteOptions.settings(self) -> Settings {
+  Settings {
+    // As with the old writer, room beyond the largest frame just goes unused.
+    limit: u16(min(@limit, frame.max_bytes)),
+    gateways: @gateways.map(node => node.value),
+    poor_below: @poor_below?.value,
+  }
+}
+
 table Trouble | exit_code: u8 {
   refused     | 1
   bad_input   | 2
@@ -74,13 +84,13 @@ claim never uses io.save except [write_map]
 // It's given the command line's limit, up to the most that beacon.h allows, its file, its
 // gateways, what it calls poor, and the links in the text of the survey named there. That text
 // lists a node, and doesn't stop in the middle of a line.
-claim before write_map(links, limit, out, gateways, poor_below) {
+claim before write_map(links, settings, out) {
   any cli.read<Command>(_, _, _, _, _) returned command {
     command is :write(file, options)
-      and limit == min(options.limit, 65_535)
+      and settings.limit == min(options.limit, 65_535)
+      and settings.gateways == options.gateways.map(node => node.value)
+      and settings.poor_below == options.poor_below?.value
       and out == options.out.path()
-      and gateways == options.gateways.map(node => node.value)
-      and poor_below == (options.poor_below?.value else 1)
       and any io.read(path, _) returned contents {
         path == file.path()
           and survey.lists(contents, links)
@@ -91,9 +101,9 @@ claim before write_map(links, limit, out, gateways, poor_below) {
 }
 
 // The report counts poor links just when the command line says which those are.
-claim before report.describe(_, _, _, _, poor_below) {
+claim before report.describe(_, _, _, settings) {
   any cli.read<Command>(_, _, _, _, _) returned command {
-    command is :write(_, options) and poor_below == options.poor_below?.value
+    command is :write(_, options) and settings.poor_below == options.poor_below?.value
   }
 }
 
@@ -130,13 +140,8 @@ fn check_file_size_limit() {
 }
 
 // Saves the frame for this survey's links, once the old C code has agreed with it.
-fn write_map(
-  links: [Link],
-  limit: u16,
-  out: Path,
-  gateways: [u16],
-  poor_below: Quality,
-) -> plan.Plan {
+fn write_map(links: [Link], settings: Settings, out: Path) -> plan.Plan {
+  spec limit = settings.limit
   proved require network.repeats_no_pair(links)
   claim before io.save(path, bytes, _) { path == out and bytes.size <= limit }
 
@@ -159,12 +164,8 @@ fn write_map(
 
   // The frame holds the plan's map, so all that `plan.choose` claims is true of the frame.
   claim before io.save(_, bytes, _) {
-    any plan.choose(given, given_limit, given_gateways, given_poor_below) returned chosen {
-      given == links
-        and given_limit == limit
-        and given_gateways == gateways
-        and given_poor_below == poor_below
-        and frame.holds(bytes, chosen.map)
+    any plan.choose(given, given_settings) returned chosen {
+      given == links and given_settings == settings and frame.holds(bytes, chosen.map)
     }
   }
 
@@ -173,12 +174,8 @@ fn write_map(
   }
 
   claim if succeeds {
-    any plan.choose(given, given_limit, given_gateways, given_poor_below) returned chosen {
-      given == links
-        and given_limit == limit
-        and given_gateways == gateways
-        and given_poor_below == poor_below
-        and result == chosen
+    any plan.choose(given, given_settings) returned chosen {
+      given == links and given_settings == settings and result == chosen
     }
   }
 
@@ -191,7 +188,7 @@ fn write_map(
     failure.trouble is :refused | :lost_output and io.save never returned _
   }
 
-  chosen = plan.choose(links, limit, gateways, poor_below) catch e { fail refusal(e, limit) }
+  chosen = plan.choose(links, settings) catch e { fail refusal(e, settings.limit) }
   bytes = frame.encode(chosen.map)
   check_file_size_limit()
   decoded = Legacy.decode(bytes) catch damage {
@@ -199,7 +196,7 @@ fn write_map(
   }
 
   if decoded != chosen.map { panic("the old decoder read other links than were chosen") }
-  if frame.size_for(links.size) <= limit and old_frame(links, limit) != bytes {
+  if frame.size_for(links.size) <= settings.limit and old_frame(links, settings.limit) != bytes {
     panic("every link fits, but the frame isn't the old writer's")
   }
 
@@ -268,23 +265,23 @@ fn is_same_file(out: Path, other: Path) -> Bool {
   io.is_same_file(out, other) catch e { fail Failure { trouble: :lost_output, message: "{e}" } }
 }
 
-fn run_write(survey_path: Path, limit: u16, out: Path, gateways: [u16], poor_below: Quality?) {
+fn run_write(survey_path: Path, settings: Settings, out: Path) {
   // The report is about the frame that was saved, and a run that succeeds has printed it.
-  claim before report.describe(surveyed, chosen, _, described, _) {
-    any write_map(links, _, _, protected, _) returned saved {
-      links == surveyed.links and saved == chosen and protected == described
+  claim before report.describe(surveyed, chosen, _, described) {
+    any write_map(links, given, _) returned saved {
+      links == surveyed.links and saved == chosen and given == described
     }
   }
 
   claim if succeeds {
-    any report.describe(_, _, _, _, _) returned text { io.printed() == text.bytes }
+    any report.describe(_, _, _, _) returned text { io.printed() == text.bytes }
   }
 
   surveyed = read_survey(survey_path)
-  check_gateways(gateways, surveyed)
+  check_gateways(settings.gateways, surveyed)
   check_out(out, survey_path)
-  chosen = write_map(surveyed.links, limit, out, gateways, poor_below else lowest_quality)
-  text = report.describe(surveyed, chosen, old_map(surveyed.links, limit), gateways, poor_below)
+  chosen = write_map(surveyed.links, settings, out)
+  text = report.describe(surveyed, chosen, old_map(surveyed.links, settings.limit), settings)
   io.write_stdout(text) catch e {
     message = "the frame was saved, but the report is incomplete: {e}"
     fail Failure { trouble: :lost_report, message }
@@ -316,20 +313,15 @@ fn main() -> u8 {
   // It only reports a refusal if the limit really is too small, and then it saves nothing.
   claim after cli.read<Command>(_, _, _, _, _) returned :write(_, _) {
     result != 1
-      or (io.save never called and any write_map(links, limit, _, _, _) failed {
-        plan.no_connected_map_fits(links, limit)
+      or (io.save never called and any write_map(links, settings, _) failed {
+        plan.no_connected_map_fits(links, settings.limit)
       })
   }
 
   command = cli.read<Command>("meshmap", reject_repeats: true) catch e { return cli.report(e) }
   {
     match command {
-      :write(file, options) => {
-        // As with the old writer, room beyond the largest frame just goes unused.
-        limit = u16(min(options.limit, frame.max_bytes))
-        gateways = options.gateways.map(node => node.value)
-        run_write(file.path(), limit, options.out.path(), gateways, options.poor_below?.value)
-      }
+      :write(file, options) => run_write(file.path(), options.settings(), options.out.path())
       :read(file) => run_read(file.path())
     }
   } catch failure {

@@ -154,7 +154,9 @@ test "nothing is written if the old code disagrees"
   }
 
   sim.allow_panics(1)
-  expect tasks.isolated(() => write_map(town_links, 27, "map", [], 1)) fails tasks.StopReport { .. }
+  expect tasks.isolated(
+    () => write_map(town_links, Settings { limit: 27 }, "map")
+  ) fails tasks.StopReport { .. }
   expect Fs.files.is_empty()
 }
 

@@ -9,11 +9,6 @@ pub type Quality = u8 where 1 <= it <= 100
 // A radio link between the nodes with these two numbers. It works in both directions.
 pub data Link { a: u16, b: u16, quality: Quality } where a != b
 
-// No link is below this, so it's the `poor_below` that makes every link good.
-pub const lowest_quality: Quality = 1
-
-pub fn Link.is_poor(self, poor_below: Quality) -> Bool { @quality < poor_below }
-
 pub spec fn joins(link: Link, one: u16, other: u16) -> Bool {
   (link.a == one and link.b == other) or (link.a == other and link.b == one)
 }

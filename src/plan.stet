@@ -9,8 +9,9 @@ part proofs/suggested_limit
 import ./bypasses
 import ./exposure
 import ./frame
-import ./network { Link, Quality, best_first, flagged, lowest_quality }
+import ./network { Link, best_first, flagged }
 import ./protection
+import ./settings { Settings }
 import ./skeleton
 import ./weak_points { is_spare }
 
@@ -34,12 +35,8 @@ pub spec fn no_connected_map_fits(survey: [Link], limit: u16) -> Bool {
   }
 }
 
-pub fn choose(
-  survey: [Link],
-  limit: u16,
-  gateways: [u16] = [],
-  poor_below: Quality = lowest_quality,
-) -> Plan {
+pub fn choose(survey: [Link], settings: Settings) -> Plan {
+  spec limit = settings.limit
   proved require network.repeats_no_pair(survey)
   claim if succeeds { frame.size_for(result.map.size) <= limit }
   claim if succeeds {
@@ -85,19 +82,19 @@ pub fn choose(
 
   // No poor link is chosen as a bypass while a good one would still bypass a weak point.
   claim if succeeds {
-    bypasses.poor_ones_waited(survey, result.skeleton, result.bypasses, poor_below)
+    bypasses.poor_ones_waited(survey, result.skeleton, result.bypasses, settings)
   }
 
   // A good link that would bypass one is never left out for a poor link beyond the skeleton.
   claim if succeeds {
-    (every link in result.map { link.quality >= poor_below or result.skeleton.has(link) })
-      or every link in result.omitted { link.quality < poor_below or is_spare(link, result.map) }
+    (every link in result.map { settings.is_good(link) or result.skeleton.has(link) })
+      or every link in result.omitted { not settings.is_good(link) or is_spare(link, result.map) }
   }
 
   // The map has the survey's exposure just when there's room for `matching_size` links. That size
   // is never refused, and doesn't depend on the limit.
   claim if succeeds {
-    exposure.matches(result.map, survey, gateways)
+    exposure.matches(result.map, survey, settings.gateways)
       == (frame.size_for(result.matching_size) <= limit)
   }
 
@@ -105,18 +102,17 @@ pub fn choose(
   claim if succeeds {
     result.skeleton == skeleton.find(survey)
       and result.matching_size
-        == result.skeleton.size
-          + protection.rank(survey, result.skeleton, gateways, poor_below).size
+        == result.skeleton.size + protection.rank(survey, result.skeleton, settings).size
   }
 
   tree = skeleton.find(survey)
   skeleton_size = tree.size
-  room = frame.capacity(limit) else fail TooSmall { skeleton_size }
+  room = frame.capacity(settings.limit) else fail TooSmall { skeleton_size }
   if skeleton_size > room { fail TooSmall { skeleton_size } }
 
   var is_kept = network.flags_for(tree, survey)
-  protective = protection.rank(survey, tree, gateways, poor_below)
-  backups = bypasses.pick(survey, tree, edit is_kept, room - skeleton_size, protective, poor_below)
+  protective = protection.rank(survey, tree, settings)
+  backups = bypasses.pick(survey, tree, edit is_kept, room - skeleton_size, protective, settings)
   keep_first(edit is_kept, best_first(survey), room)
   map = flagged(survey, is_kept, true)
   prove network.are_flagged(map, survey, is_kept)
@@ -128,12 +124,19 @@ pub fn choose(
   }
 
   prove every at, link in backups {
-    link.quality >= poor_below or bypasses.no_good_bypass_is_left(survey, map, poor_below)
+    settings.is_good(link) or bypasses.no_good_bypass_is_left(survey, map, settings)
   } by {
     weak_points.spares_stay_spare(tree + backups[..at], map)
   }
 
-  proof matches_once_all_are_kept(survey, gateways, tree, protective, map, room - skeleton_size)
+  proof matches_once_all_are_kept(
+    survey,
+    settings.gateways,
+    tree,
+    protective,
+    map,
+    room - skeleton_size,
+  )
   Plan {
     map,
     omitted: flagged(survey, is_kept, false),

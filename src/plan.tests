@@ -1,19 +1,24 @@
 import ./legacy { Legacy }
 import ./model
+import ./network { Quality }
 
 fn limit_for(link_count: Int) -> u16 { u16(7 + 5 * link_count) }
 
+fn room_for(link_count: Int, gateways: [u16] = [], poor_below: Quality? = none) -> Settings {
+  Settings { limit: limit_for(link_count), gateways, poor_below }
+}
+
 test "a village that's listed last stays connected" {
   survey = model.links_between([(1, 2), (2, 3), (3, 1), (3, 4)])
-  plan = choose(survey, limit_for(3))
+  plan = choose(survey, room_for(3))
   expect plan.map == model.links_between([(1, 2), (2, 3), (3, 4)])
   expect plan.omitted == model.links_between([(3, 1)])
-  expect choose(survey, limit_for(3) - 1) fails TooSmall { skeleton_size: 3 }
+  expect choose(survey, Settings { limit: limit_for(3) - 1 }) fails TooSmall { skeleton_size: 3 }
 }
 
 test "an empty survey needs room for an empty map" {
-  expect choose([], 7).map.is_empty()
-  expect choose([], 6) fails TooSmall { skeleton_size: 0 }
+  expect choose([], Settings { limit: 7 }).map.is_empty()
+  expect choose([], Settings { limit: 6 }) fails TooSmall { skeleton_size: 0 }
 }
 
 // Each test that calls this is run without gateways, and then with some.
@@ -25,9 +30,9 @@ test "a limit is refused only if no connecting map fits" (seed: u64) {
   survey = model.random_links(seed, 6, 7)
   gateways = each_choice_of_gateways(seed, survey)
   fewest = model.connecting_maps(survey).map(map => map.size).min() else panic("the survey is one")
-  expect choose(survey, limit_for(fewest) - 1, gateways) fails TooSmall { .. }
+  expect choose(survey, Settings { limit: limit_for(fewest) - 1, gateways }) fails TooSmall { .. }
   for room in fewest..=survey.size {
-    plan = choose(survey, limit_for(room) + 4, gateways)
+    plan = choose(survey, Settings { limit: limit_for(room) + 4, gateways })
     expect plan.skeleton.size == fewest and plan.map.size == room
     expect model.connects(plan.map, survey)
     expect plan.map == survey.filter(link => not plan.omitted.has(link))
@@ -39,15 +44,16 @@ test "a large survey needs a link for each node but one in each part" (seed: u64
   parts = 1 + Int(seed % 5)
   fewest = 2 * Int(size)
   survey = model.links_in_parts(seed, fewest + parts, parts)
-  expect choose(survey, limit_for(fewest) - 1) fails TooSmall { .. }
-  expect choose(survey, limit_for(fewest)).map.size == fewest
+  expect choose(survey, Settings { limit: limit_for(fewest) - 1 }) fails TooSmall { .. }
+  expect choose(survey, room_for(fewest)).map.size == fewest
 }
 
 test "when everything fits, the bytes are the old writer's" (seed: u64, slack: u8) {
   survey = model.random_links(seed, 9, 30)
   limit = limit_for(survey.size) + slack
   gateways = each_choice_of_gateways(seed, survey)
-  expect frame.encode(choose(survey, limit, gateways).map) == Legacy.encode(survey, limit)
+  expect frame.encode(choose(survey, Settings { limit, gateways }).map)
+    == Legacy.encode(survey, limit)
 }
 
 // This judges the maps alone: it adds room for one link at a time, and looks at what got it.
@@ -55,9 +61,9 @@ test "no room goes to a spare link while a bypass is left out" (seed: u64) {
   survey = each(model.random_links(seed, 8, 18), model.any_survey(seed))
   fewest = model.rank(survey).skeleton.size
   gateways = each_choice_of_gateways(seed, survey)
-  var map = choose(survey, limit_for(fewest), gateways).map
+  var map = choose(survey, room_for(fewest, gateways)).map
   for room in fewest + 1..=survey.size {
-    larger = choose(survey, limit_for(room), gateways).map
+    larger = choose(survey, room_for(room, gateways)).map
     added = larger.filter(link => not map.has(link))
     expect larger.size == room and added.size == 1
     if model.needed_between(map, added[0].a, added[0].b).is_empty() {
@@ -75,7 +81,7 @@ test "the plan is the model's, whatever the room" (seed: u64, extra: u8) {
   ranking = model.rank(survey, gateways)
   room_left = Int(extra) % 10
   room = ranking.skeleton.size + room_left
-  plan = choose(survey, limit_for(room), gateways)
+  plan = choose(survey, room_for(room, gateways))
   expect plan.map == model.best_map(survey, room, gateways)
   expect plan.skeleton == survey.filter(link => ranking.skeleton.has(link))
   expect plan.bypasses == ranking.bypasses.first_items(room_left)
@@ -87,8 +93,8 @@ test "a bypass comes before a better link, and the best of the rest is the spare
   good = Link { a: 2, b: 4, quality: 70 }
   bypass = Link { a: 1, b: 4, quality: 5 }
   survey = path + [fair, good, bypass]
-  expect choose(survey, limit_for(4)).omitted == [fair, good]
-  expect choose(survey, limit_for(5)).omitted == [fair]
+  expect choose(survey, room_for(4)).omitted == [fair, good]
+  expect choose(survey, room_for(5)).omitted == [fair]
 }
 
 // The first one's room could go to the last, but room is never taken back.
@@ -106,7 +112,7 @@ test "a bypass keeps its room even if later ones do its job too" {
     (4, 7),
   ]
   survey = model.links_between(ends)
-  plan = choose(survey, limit_for(9))
+  plan = choose(survey, room_for(9))
   expect plan.bypasses == survey[6..9] and plan.omitted == survey[9..]
   expect model.needed_between(plan.map.filter(link => link != survey[6]), 2, 5).is_empty()
   expect not model.needed_between(plan.map, 4, 7).is_empty()
@@ -116,7 +122,7 @@ test "a bypass keeps its room even if later ones do its job too" {
 test "a skeleton link keeps its room even if the map would be sturdier without it" {
   sides = model.links_between([(1, 2), (2, 3), (3, 4), (4, 1)])
   diagonal = Link { a: 1, b: 3, quality: 99 }
-  plan = choose(sides + [diagonal], limit_for(4))
+  plan = choose(sides + [diagonal], room_for(4))
   expect plan.skeleton.has(diagonal) and plan.omitted == [sides[3]]
   expect model.weak_point_count(plan.map) == 2 and model.weak_point_count(sides) == 0
 }
@@ -128,15 +134,16 @@ test "a bypass that lowers nothing comes after one that does, and before a spare
   lowers_nothing = Link { a: 1, b: 4, quality: 20 }
   spare = Link { a: 1, b: 3, quality: 90 }
   survey = path + [spare, lowers_nothing, lowers]
-  plan = choose(survey, limit_for(6), [1, 4])
+  plan = choose(survey, room_for(6, [1, 4]))
   expect plan.bypasses == [lowers, lowers_nothing] and plan.omitted == [spare]
 }
 
 test "the order of the gateways and their repeats don't matter" (seed: u64, extra: u8) {
   survey = model.any_survey(seed)
   gateways = model.any_gateways(seed, survey)
-  limit = limit_for(model.rank(survey).skeleton.size + Int(extra) % 10)
-  expect choose(survey, limit, gateways) == choose(survey, limit, gateways.reversed() + gateways)
+  room = model.rank(survey).skeleton.size + Int(extra) % 10
+  expect choose(survey, room_for(room, gateways))
+    == choose(survey, room_for(room, gateways.reversed() + gateways))
 }
 
 fn link(a: u16, b: u16, quality: Quality) -> Link { Link { a, b, quality } }
@@ -146,23 +153,25 @@ const chain: List<Link> = [link(1, 2, 99), link(2, 3, 99), link(3, 4, 99), link(
 test "a good bypass comes before a poor one that does more, and the named quality is good" {
   (short, long) = (link(1, 3, 30), link(1, 5, 29))
   survey = chain + [long, short]
-  expect choose(survey, limit_for(6), poor_below: 30).bypasses == [short, long]
-  expect choose(survey, limit_for(6), poor_below: each(29, 31)).bypasses == [long]
+  expect choose(survey, room_for(6, poor_below: 30)).bypasses == [short, long]
+  expect choose(survey, room_for(6, poor_below: each(29, 31))).bypasses == [long]
 }
 
 test "a poor bypass comes before a good spare, and a poor spare comes last" {
   (good_bypass, good_spare) = (link(1, 4, 60), link(1, 3, 90))
   (poor_bypass, poor_spare) = (link(1, 5, 5), link(2, 4, 20))
   survey = chain + [poor_spare, poor_bypass, good_spare, good_bypass]
-  expect choose(survey, limit_for(5), poor_below: 30).map == chain + [good_bypass]
-  expect choose(survey, limit_for(6), poor_below: 30).omitted == [poor_spare, good_spare]
-  expect choose(survey, limit_for(7), poor_below: 30).omitted == [poor_spare]
+  expect choose(survey, room_for(5, poor_below: 30)).map == chain + [good_bypass]
+  expect choose(survey, room_for(6, poor_below: 30)).omitted == [poor_spare, good_spare]
+  expect choose(survey, room_for(7, poor_below: 30)).omitted == [poor_spare]
 }
 
 test "a poor link that connects a farm comes before a good bypass" {
   survey = chain + [link(1, 5, 90), link(5, 6, 1)]
-  expect choose(survey, limit_for(5), poor_below: 30).omitted == [link(1, 5, 90)]
-  expect choose(survey, limit_for(5) - 1, poor_below: 30) fails TooSmall { skeleton_size: 5 }
+  expect choose(survey, room_for(5, poor_below: 30)).omitted == [link(1, 5, 90)]
+  expect choose(survey, Settings { limit: limit_for(5) - 1, poor_below: 30 }) fails TooSmall {
+    skeleton_size: 5,
+  }
 }
 
 test "with poor links, the plan is the model's, whatever the room" (seed: u64) {
@@ -172,7 +181,7 @@ test "with poor links, the plan is the model's, whatever the room" (seed: u64) {
   ranking = model.rank(survey, gateways, poor_below)
   in_order = ranking.skeleton + ranking.bypasses + ranking.spares
   for room in ranking.skeleton.size..=survey.size {
-    plan = choose(survey, limit_for(room), gateways, poor_below)
+    plan = choose(survey, room_for(room, gateways, poor_below))
     expect plan.map == survey.filter(link => in_order[..room].has(link))
     expect plan.bypasses == ranking.bypasses.first_items(room - ranking.skeleton.size)
   }
@@ -184,10 +193,10 @@ test "a poor link waits for the good bypasses, and a spare for them all" (seed: 
   poor_below = model.any_poor_below(seed, survey)
   gateways = each_choice_of_gateways(seed, survey)
   fewest = model.rank(survey).skeleton.size
-  var map = choose(survey, limit_for(fewest), gateways, poor_below).map
-  expect map == choose(survey, limit_for(fewest)).map
+  var map = choose(survey, room_for(fewest, gateways, poor_below)).map
+  expect map == choose(survey, room_for(fewest)).map
   for room in fewest + 1..=survey.size {
-    larger = choose(survey, limit_for(room), gateways, poor_below).map
+    larger = choose(survey, room_for(room, gateways, poor_below)).map
     added = larger.filter(link => not map.has(link))
     expect larger.size == room and added.size == 1
     omitted = survey.filter(link => not map.has(link))
@@ -202,14 +211,14 @@ test "a poor link waits for the good bypasses, and a spare for them all" (seed: 
 test "a good bypass that lowers nothing comes before a poor one that would, and a spare doesn't" {
   (lowers, lowers_nothing, spare) = (link(3, 5, 10), link(1, 4, 40), link(1, 3, 90))
   survey = chain + [lowers, spare, lowers_nothing]
-  plan = choose(survey, limit_for(6), [1, 4], 30)
+  plan = choose(survey, room_for(6, [1, 4], 30))
   expect plan.bypasses == [lowers_nothing, lowers] and plan.omitted == [spare]
   expect plan.matching_size == 6
 }
 
 test "if good links match the survey, the suggested limit has no room for other bypasses" {
   (lowers, lowers_nothing, poor) = (link(3, 5, 30), link(1, 4, 40), link(1, 5, 10))
-  plan = choose(chain + [poor, lowers_nothing, lowers], limit_for(6), [1, 4], 30)
+  plan = choose(chain + [poor, lowers_nothing, lowers], room_for(6, [1, 4], 30))
   expect plan.bypasses == [lowers, lowers_nothing] and plan.matching_size == 5
 }
 
@@ -217,5 +226,5 @@ test "if good links match the survey, the suggested limit has no room for other 
 test "a good bypass is weighed with the poor links that the skeleton has" {
   (near, far) = (link(3, 5, 50), link(1, 3, 60))
   survey = chain + [link(5, 6, 10), far, near]
-  expect choose(survey, limit_for(6), [6], 30).bypasses == [near]
+  expect choose(survey, room_for(6, [6], 30)).bypasses == [near]
 }

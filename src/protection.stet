@@ -1,9 +1,10 @@
 // Ranks the links that would lower the skeleton's exposure.
 import ./bypasses
 import ./exposure { is_match, matches }
-import ./network { Link, Quality, best_first, lowest_quality }
+import ./network { Link, best_first }
 import ./proofs/groups
 import ./relief { Loop, Relief }
+import ./settings { Settings }
 import ./weak_points { WeakPoints, is_spare }
 
 // `most_points` is how many weak points the link bypassed when that was last worked out. Adding a
@@ -15,26 +16,27 @@ type Candidate { link: Link, closes: Loop, relief: Int = 0, most_points: Int = I
 //
 // If the good links aren't enough, the list goes on with every other good bypass, though those
 // lower nothing, and only then with poor links.
-pub fn rank(survey: [Link], skeleton: [Link], gateways: [u16], poor_below: Quality) -> List<Link> {
+pub fn rank(survey: [Link], skeleton: [Link], settings: Settings) -> List<Link> {
   proved require is_connected_map(skeleton, survey)
   claim every link in result { survey.has(link) }
   claim bypasses.are_needed(skeleton, result)
-  claim bypasses.poor_ones_waited(survey, skeleton, result, poor_below)
-  claim matches(skeleton + result, survey, gateways)
-  claim result.is_empty() or not matches(skeleton + result[..result.size - 1], survey, gateways)
+  claim bypasses.poor_ones_waited(survey, skeleton, result, settings)
+  claim matches(skeleton + result, survey, settings.gateways)
+  claim result.is_empty()
+    or not matches(skeleton + result[..result.size - 1], survey, settings.gateways)
 
   // The suggested limit rests on these checks, and `Relief` isn't proved.
-  var ranked = by_relief(survey, skeleton, gateways, poor_below)
-  if not is_match(skeleton + ranked, survey, gateways) {
-    good = bypasses.all_good(survey, skeleton, ranked, poor_below)
-    ranked = good + by_relief(survey, skeleton + good, gateways, lowest_quality)
-    if not is_match(skeleton + ranked, survey, gateways) {
+  var ranked = by_relief(survey, skeleton, settings)
+  if not is_match(skeleton + ranked, survey, settings.gateways) {
+    good = bypasses.all_good(survey, skeleton, ranked, settings)
+    ranked = good + by_relief(survey, skeleton + good, Settings { ..settings, poor_below: none })
+    if not is_match(skeleton + ranked, survey, settings.gateways) {
       panic("the ranked links don't match the survey")
     }
   }
 
   map = skeleton + ranked
-  if not ranked.is_empty() and is_match(map[..map.size - 1], survey, gateways) {
+  if not ranked.is_empty() and is_match(map[..map.size - 1], survey, settings.gateways) {
     panic("the last ranked link isn't needed to match the survey")
   }
 
@@ -49,19 +51,19 @@ spec fn is_connected_map(map: [Link], survey: [Link]) -> Bool {
 }
 
 // Returns good links to add to the map, for as long as one lowers its exposure.
-fn by_relief(survey: [Link], map: [Link], gateways: [u16], poor_below: Quality) -> List<Link> {
+fn by_relief(survey: [Link], map: [Link], settings: Settings) -> List<Link> {
   proved require is_connected_map(map, survey)
-  claim every link in result { survey.has(link) and link.quality >= poor_below }
+  claim every link in result { survey.has(link) and settings.is_good(link) }
   claim bypasses.are_needed(map, result) and network.repeats_no_pair(map + result)
 
-  if gateways.is_empty() { return [] }
+  if settings.gateways.is_empty() { return [] }
 
-  var relief = Relief.of(map, gateways), weak = WeakPoints.of(map)
+  var relief = Relief.of(map, settings.gateways), weak = WeakPoints.of(map)
   var candidates = List<Candidate>(), ranked = List<Link>()
   in_map = Set.of(map)
   for at in best_first(survey) {
     link = survey[at]
-    if link.is_poor(poor_below) { continue }
+    if settings.is_poor(link) { continue }
     proof groups.keeps_every_node(map, survey, link.a)
     if not in_map.has(link) and relief.loop_of(link) is some(closes) {
       candidates.push(Candidate { link, closes })
@@ -70,7 +72,7 @@ fn by_relief(survey: [Link], map: [Link], gateways: [u16], poor_below: Quality) 
 
   loop {
     invariant are_new(candidates, survey, weak, relief)
-    invariant every candidate in candidates { candidate.link.quality >= poor_below }
+    invariant every candidate in candidates { settings.is_good(candidate.link) }
     invariant weak.map == map + ranked and network.repeats_no_pair(weak.map)
 
     // Adding a link can raise another's relief, so they're all worked out again.

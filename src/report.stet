@@ -5,36 +5,31 @@ import ./frame
 import ./internet
 import ./network { Link, Quality }
 import ./plan { Plan }
+import ./settings { Settings }
 import ./skeleton
 import ./survey { Survey }
 import ./tally { Tally, max_named }
 import ./weak_points { WeakPoint, WeakPoints }
 
 // `old_map` is what the old writer would have sent at the same limit.
-pub fn describe(
-  survey: Survey,
-  plan: Plan,
-  old_map: [Link],
-  gateways: [u16],
-  poor_below: Quality? = none,
-) -> Text {
+pub fn describe(survey: Survey, plan: Plan, old_map: [Link], settings: Settings) -> Text {
   proved require network.repeats_no_pair(plan.map) and network.repeats_no_pair(old_map)
   proved require every link in plan.omitted { not plan.map.has(link) }
   claim omissions.calls.size == 1
   claim any omissions(_, given) returned text { given == plan and result.ends_with(text) }
-  claim if gateways.is_empty() {
+  claim if settings.gateways.is_empty() {
     risks never called
   } else {
     any risks(surveyed, chosen, given) returned text {
       surveyed.links == survey.links
         and chosen == plan
-        and given == gateways
+        and given == settings.gateways
         and any omissions(_, _) returned rest { result.ends_with(text + "\n" + rest) }
     }
   }
 
   // The counts of poor links come straight after the headline, and only if they were asked for.
-  claim if poor_below is some(quality) {
+  claim if settings.poor_below is some(quality) {
     any poor_counts(map, links, given) returned line {
       map == plan.map
         and links == survey.links
@@ -46,13 +41,13 @@ pub fn describe(
   }
 
   var text = headline(plan)
-  if poor_below is some(quality) { text.add(poor_counts(plan.map, survey.links, quality)) }
+  if settings.poor_below is some(quality) { text.add(poor_counts(plan.map, survey.links, quality)) }
 
   text.add("\n" + row("", "links", "separate parts", "single points of failure"))
   text.add(measure("Survey", survey.links, survey.node_count()))
   text.add(measure("This map", plan.map, survey.node_count()))
   text.add(measure("Old writer", old_map, survey.node_count()))
-  if not gateways.is_empty() { text.add("\n" + risks(survey, plan, gateways)) }
+  if not settings.gateways.is_empty() { text.add("\n" + risks(survey, plan, settings.gateways)) }
   text + "\n" + omissions(survey, plan)
 }
 
@@ -70,8 +65,8 @@ fn poor_counts(map: [Link], survey_links: [Link], poor_below: Quality) -> Text {
   claim result
     == "Below quality {poor_below}: {poor_in_map} in this map, {poor_in_survey} in the survey.\n"
 
-  in_map = map.count(link => link.is_poor(poor_below))
-  in_survey = survey_links.count(link => link.is_poor(poor_below))
+  in_map = map.count(link => link.quality < poor_below)
+  in_survey = survey_links.count(link => link.quality < poor_below)
   "Below quality {poor_below}: {in_map} in this map, {in_survey} in the survey.\n"
 }
 

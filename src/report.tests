@@ -18,8 +18,9 @@ const street = """
 
 fn report_for(text: Str, room: Int, gateways: [u16] = []) -> Text {
   surveyed = survey.parse(text)
-  chosen = plan.choose(surveyed.links, u16(7 + 5 * room), gateways)
-  describe(surveyed, chosen, surveyed.links.first_items(room), gateways)
+  settings = Settings { limit: u16(7 + 5 * room), gateways }
+  chosen = plan.choose(surveyed.links, settings)
+  describe(surveyed, chosen, surveyed.links.first_items(room), settings)
 }
 
 test "with room for just the skeleton, each omission names what it would have bypassed" {
@@ -63,7 +64,7 @@ expect report_for(each(street, "node 1 Mas\n"), 6).ends_with("\n\nNothing was le
 test "every omitted link is listed, with a reason that's true" (seed: u64, extra: u8) {
   links = model.any_survey(seed)
   room = skeleton.find(links).size + Int(extra) % 5
-  map = plan.choose(links, u16(7 + 5 * room)).map
+  map = plan.choose(links, Settings { limit: u16(7 + 5 * room) }).map
   expected = links.filter(link => not map.has(link)).map(link => model.omission(map, link))
   expect report_for(model.text_of(links), room).lines()[8..] == expected.join("").lines()
 }
@@ -103,7 +104,7 @@ test "just the failures that cut a node off are listed, with true counts" (seed:
   links = model.any_survey(seed)
   gateways = model.any_gateways(seed, links)
   room = skeleton.find(links).size + Int(extra) % 5
-  map = plan.choose(links, u16(7 + 5 * room), gateways).map
+  map = plan.choose(links, Settings { limit: u16(7 + 5 * room), gateways }).map
   section = report_for(model.text_of(links), room, gateways).split_text("\n\n").list()[2].lines()
   (in_map, in_survey) = (model.exposure(map, gateways), model.exposure(links, gateways))
   expect section[0] == "Exposure: {in_map} in this map, {in_survey} in the survey."

@@ -34,21 +34,15 @@ proof fn matches_once_all_are_kept(
 
 // Nothing calls this. It states the rule about two runs: the second matches the survey if its limit
 // is at least what the first suggested, and otherwise it's refused or doesn't match.
-pub fn suggestion_holds(
-  survey: [Link],
-  gateways: [u16],
-  poor_below: Quality,
-  limit: u16,
-  next_limit: u16,
-) -> ProofOnly<Bool> {
+pub fn suggestion_holds(survey: [Link], settings: Settings, next_limit: u16) -> ProofOnly<Bool> {
   proved require network.repeats_no_pair(survey)
   claim result
 
-  first = choose(survey, limit, gateways, poor_below) catch _ { return proof_only(true) }
+  first = choose(survey, settings) catch _ { return proof_only(true) }
   is_enough = next_limit >= frame.size_for(first.matching_size)
-  next = choose(survey, next_limit, gateways, poor_below) catch _ {
+  next = choose(survey, Settings { ..settings, limit: next_limit }) catch _ {
     return proof_only(not is_enough)
   }
 
-  proof_only(exposure.matches(next.map, survey, gateways) == is_enough)
+  proof_only(exposure.matches(next.map, survey, settings.gateways) == is_enough)
 }
