@@ -1,148 +1,89 @@
-// Ranks the links that would give the skeleton backup routes.
-import ./network { Link, Quality }
+// Puts the bypasses in the order that they get room, which has the four stages in README.md.
+part proofs/stages
+
+import ./exposure { is_match, matches }
+import ./network { Link }
+import ./protection
 import ./settings { Settings }
-import ./weak_points { WeakPoints, is_spare }
+import ./sturdiness
+import ./weak_points { are_needed, is_spare }
 
-// `gain` is how many weak points the link bypassed when that was last worked out.
-type Candidate { at: Size, is_good: Bool, gain: Size, quality: Quality }
-
-fn is_better(first: Candidate, second: Candidate) -> Bool {
-  (first.is_good, first.gain, first.quality, -first.at)
-    > (second.is_good, second.gain, second.quality, -second.at)
-}
-
-spec fn is_waiting(at: Int, candidates: Heap<Candidate>) -> Bool {
-  any candidate in candidates.items() { candidate.at == at }
-}
-
-spec fn are_in_order(candidates: Heap<Candidate>, survey: [Link], settings: Settings) -> Bool {
-  is_heap(candidates.items(), is_better) and every candidate in candidates.items() {
-    candidate.at < survey.size and candidate.is_good == settings.is_good(survey[candidate.at])
-  }
-}
-
-// Each of the backups goes around a weak point that the skeleton and those before it have.
-pub spec fn are_needed(skeleton: [Link], backups: [Link]) -> Bool {
-  every at, link in backups { not is_spare(link, skeleton + backups[..at]) }
-}
+// The first `matching_count` bypasses, and no fewer, give the skeleton the survey's exposure.
+pub data Ranking { bypasses: List<Link>, matching_count: Size }
 
 pub spec fn no_good_bypass_is_left(survey: [Link], map: [Link], settings: Settings) -> Bool {
   every link in survey { not settings.is_good(link) or is_spare(link, map) }
 }
 
-// No poor backup was chosen while one of the survey's good links would still bypass a weak point.
+// No poor bypass was chosen while one of the survey's good links would still bypass a weak point.
 pub spec fn poor_ones_waited(
   survey: [Link],
   skeleton: [Link],
-  backups: [Link],
+  bypasses: [Link],
   settings: Settings,
 ) -> Bool {
-  every at, link in backups {
-    settings.is_good(link) or no_good_bypass_is_left(survey, skeleton + backups[..at], settings)
+  every at, link in bypasses {
+    settings.is_good(link) or no_good_bypass_is_left(survey, skeleton + bypasses[..at], settings)
   }
 }
 
-// Flags and returns up to `room` links to add to the skeleton, whose own are flagged already. The
-// `preferred` ones come first. Each after them bypasses the most weak points that are left, but a
-// poor link waits until no good one bypasses any.
-pub fn pick(
-  survey: [Link],
-  skeleton: [Link],
-  edit is_kept: [Bool],
-  room: Size,
-  preferred: [Link],
-  settings: Settings,
-) -> List<Link> {
-  proved require network.repeats_no_pair(survey) and network.repeats_no_pair(skeleton)
-  proved require network.are_flagged(skeleton, survey, is_kept)
-  proved require are_needed(skeleton, preferred) and every link in preferred { survey.has(link) }
-  proved require poor_ones_waited(survey, skeleton, preferred, settings)
-  claim result.starts_with(preferred.first_items(room))
-  claim every link in result { survey.has(link) }
-  claim network.are_flagged(skeleton + result, survey, is_kept)
-  claim is_kept.count(flag => flag) == (old is_kept).count(flag => flag) + result.size
-  claim result.size <= room and are_needed(skeleton, result)
-  claim poor_ones_waited(survey, skeleton, result, settings)
+// Ranks enough bypasses to fill the room. The report suggests a limit that would match the survey's
+// exposure, so if that takes more, it ranks those too. `protection` isn't proved to find that
+// match, so it's checked here.
+pub fn rank(survey: [Link], skeleton: [Link], settings: Settings, room: Int) -> Ranking {
+  proved require network.is_connected_map(skeleton, survey)
+  claim every link in result.bypasses { survey.has(link) }
+  claim are_needed(skeleton, result.bypasses)
+  claim network.repeats_no_pair(skeleton + result.bypasses)
+  claim poor_ones_waited(survey, skeleton, result.bypasses, settings)
+  claim result.bypasses.size >= room
+    or every link in survey { is_spare(link, skeleton + result.bypasses) }
+  claim result.matching_count <= result.bypasses.size
+  claim matches(skeleton + result.bypasses[..result.matching_count], survey, settings.gateways)
+  claim result.matching_count == 0
+    or not matches(
+      skeleton + result.bypasses[..result.matching_count - 1],
+      survey,
+      settings.gateways,
+    )
 
-  // It only stops short when no link bypasses anything.
-  claim result.size == room or every link in survey { is_spare(link, skeleton + result) }
+  gateways = settings.gateways
+  good = network.flagged(survey, survey.map(link => settings.is_poor(link)), false)
+  poor = network.flagged(survey, survey.map(link => settings.is_poor(link)), true)
 
-  var weak = WeakPoints.of(skeleton)
-  var candidates = Heap<Candidate>(), picked = List<Link>()
-  for done, link in preferred.first_items(room) {
-    invariant picked == preferred[..done] and weak.map == skeleton + picked
-    invariant network.are_flagged(weak.map, survey, is_kept)
+  // 1. Good links that lower the exposure.
+  var bypasses = protection.pick(good, skeleton, gateways)
+  proof repeats_no_link(survey, skeleton, bypasses)
+  var matching_count = bypasses.size
+  needs_poor_links = not is_match(skeleton + bypasses, survey, gateways)
 
-    proof weak_points.spares_stay_spare(weak.map, weak.map)
-    weak.add(link)
-    picked.push(link)
-    is_kept[survey.find(link) else panic("it's one of the survey's")] = true
-  }
+  // 2. The other good bypasses. If the match needs poor links, it has to wait for all of these.
+  wanted = if needs_poor_links { Size.largest() } else { room - bypasses.size }
+  bypasses += sturdiness.pick(good, skeleton + bypasses, wanted)
+  proof repeats_no_link(survey, skeleton, bypasses)
+  spec good_ones = bypasses
+  prove every link in good_ones { settings.is_good(link) }
+  prove no_good_bypass_is_left(survey, skeleton + good_ones, settings)
+    or (good_ones.size >= room and not needs_poor_links)
 
-  for at, link in survey {
-    invariant every candidate in candidates.items() {
-      candidate.at < at and not is_kept[candidate.at]
-    }
-
-    invariant are_in_order(candidates, survey, settings)
-    invariant every other in 0..at { is_kept[other] or is_waiting(other, candidates) }
-
-    if is_kept[at] { continue }
-    gain = weak.bypassed_by(link).size
-    is_good = not settings.is_poor(link)
-    candidates.push(Candidate { at, is_good, gain, quality: link.quality }, is_better)
-  }
-
-  // Adding a link never raises another's gain. So if the best candidate's is still right, it's the
-  // best of all, and the others needn't be looked at.
-  while picked.size < room {
-    invariant every candidate in candidates.items() {
-      candidate.at < survey.size and not weak.map.has(survey[candidate.at])
-    }
-
-    invariant candidates.items().all_distinct(candidate => candidate.at)
-
-    // A link only stops being a candidate when it's picked or found to be spare.
-    invariant weak.map == skeleton + picked
-    invariant every at, link in survey { is_waiting(at, candidates) or is_spare(link, weak.map) }
-
-    // So a poor link only comes first once every good one is spare.
-    invariant are_in_order(candidates, survey, settings)
-    invariant poor_ones_waited(survey, skeleton, picked, settings)
-
-    best = candidates.pop(is_better) else break
-    prove (candidates.items() + [best]).all_distinct(candidate => candidate.at)
-    prove every candidate in candidates.items() { survey[candidate.at] != survey[best.at] }
-    gain = weak.bypassed_by(survey[best.at]).size
-    if gain == 0 { continue }
-    if gain < best.gain {
-      candidates.push(Candidate { ..best, gain }, is_better)
-    } else {
-      proof weak_points.spares_stay_spare(weak.map, weak.map + [survey[best.at]])
-      weak.add(survey[best.at])
-      picked.push(survey[best.at])
-      is_kept[best.at] = true
+  // 3. Poor links that lower the exposure.
+  if needs_poor_links {
+    bypasses += protection.pick(poor, skeleton + bypasses, gateways)
+    proof repeats_no_link(survey, skeleton, bypasses)
+    matching_count = bypasses.size
+    if not is_match(skeleton + bypasses, survey, gateways) {
+      panic("the ranked links don't match the survey")
     }
   }
 
-  picked
-}
+  // 4. The other poor bypasses.
+  bypasses += sturdiness.pick(poor, skeleton + bypasses, room - bypasses.size)
+  proof repeats_no_link(survey, skeleton, bypasses)
+  proof adding_a_stage(survey, skeleton, good_ones, bypasses[good_ones.size..], settings)
 
-// The good links that `pick` would return if it had room for them all.
-pub fn all_good(
-  survey: [Link],
-  skeleton: [Link],
-  preferred: [Link],
-  settings: Settings,
-) -> List<Link> {
-  proved require network.repeats_no_pair(survey) and network.repeats_no_pair(skeleton)
-  proved require are_needed(skeleton, preferred)
-  proved require every link in preferred { survey.has(link) and settings.is_good(link) }
-  claim every link in result { survey.has(link) and settings.is_good(link) }
-  claim are_needed(skeleton, result) and no_good_bypass_is_left(survey, skeleton + result, settings)
+  if matching_count > 0 and is_match(skeleton + bypasses[..matching_count - 1], survey, gateways) {
+    panic("the last ranked link isn't needed to match the survey")
+  }
 
-  good = network.flagged(survey, survey.map(link => not settings.is_poor(link)), true)
-  in_skeleton = Set.of(skeleton)
-  var is_kept = good.map(link => in_skeleton.has(link))
-  pick(good, skeleton, edit is_kept, Size.largest(), preferred, settings)
+  Ranking { bypasses, matching_count }
 }

@@ -37,13 +37,21 @@ pub spec fn keeps_connected(map: [Link], survey: [Link]) -> Bool {
   }
 }
 
+// The map is made of the survey's links, and keeps it connected.
+pub spec fn is_connected_map(map: [Link], survey: [Link]) -> Bool {
+  repeats_no_pair(survey)
+    and repeats_no_pair(map)
+    and keeps_connected(map, survey)
+    and every link in map { survey.has(link) }
+}
+
 // The links' positions, with the best quality first. Ties stay in order.
 pub fn best_first(links: [Link]) -> List<Int> {
   claim every at in result { 0 <= at < links.size }
   claim every at in 0..links.size { result.has(at) }
 
   var order = List.filled_by(links.size, at => at)
-  order.sort_by(at => -Int(links[at].quality))
+  order.sort_by_int(at => -Int(links[at].quality))
   order
 }
 

@@ -1,19 +1,15 @@
-// Chooses which of the survey's links go in the map: first the skeleton, then links that bypass its
-// weak points, and then the best of the rest, as spares. Bypasses that protect routes to a gateway
-// come before the others.
-//
-// At each of those stages, poor links wait for the good ones. The skeleton and the spares go by
-// quality, so only the bypasses have to be told which links are poor.
+// Chooses which of the survey's links go in the map, in README.md's order: the skeleton, then the
+// bypasses, and then the spares. The skeleton and the spares go by quality, so only the bypasses
+// have to be told which links are poor.
 part proofs/suggested_limit
 
 import ./bypasses
 import ./exposure
 import ./frame
 import ./network { Link, best_first, flagged }
-import ./protection
 import ./settings { Settings }
 import ./skeleton
-import ./weak_points { is_spare }
+import ./weak_points { are_needed, is_spare }
 
 // `map` and `omitted` are in the survey's order, which is how the old writer lists links.
 // `bypasses` is in the order that they were chosen. What else the map has is spare. With room for
@@ -24,6 +20,10 @@ pub data Plan {
   skeleton: List<Link>,
   bypasses: List<Link>,
   matching_size: Size,
+}
+
+spec fn Plan.bypass_room(self, limit: u16) -> Int {
+  (frame.capacity(limit) else 0) - @skeleton.size
 }
 
 // The limit has no room for the skeleton.
@@ -70,7 +70,7 @@ pub fn choose(survey: [Link], settings: Settings) -> Plan {
       and (every map: List<Link> {
         if network.keeps_connected(map, survey) { result.skeleton.size <= map.size }
       })
-      and bypasses.are_needed(result.skeleton, result.bypasses)
+      and are_needed(result.skeleton, result.bypasses)
       and every link in result.skeleton + result.bypasses { result.map.has(link) }
   }
 
@@ -99,50 +99,57 @@ pub fn choose(survey: [Link], settings: Settings) -> Plan {
   }
 
   claim if succeeds { result.skeleton.size <= result.matching_size }
+  claim if succeeds { result.skeleton == skeleton.find(survey) }
   claim if succeeds {
-    result.skeleton == skeleton.find(survey)
+    room_left = result.bypass_room(limit)
+    bypasses.rank(survey, result.skeleton, settings, room_left) returns _
       and result.matching_size
-        == result.skeleton.size + protection.rank(survey, result.skeleton, settings).size
+        == result.skeleton.size
+          + bypasses.rank(survey, result.skeleton, settings, room_left).matching_count
   }
 
+  // 1. The skeleton.
   tree = skeleton.find(survey)
-  skeleton_size = tree.size
-  room = frame.capacity(settings.limit) else fail TooSmall { skeleton_size }
-  if skeleton_size > room { fail TooSmall { skeleton_size } }
+  room = frame.capacity(settings.limit) else fail TooSmall { skeleton_size: tree.size }
+  if tree.size > room { fail TooSmall { skeleton_size: tree.size } }
 
-  var is_kept = network.flags_for(tree, survey)
-  protective = protection.rank(survey, tree, settings)
-  backups = bypasses.pick(survey, tree, edit is_kept, room - skeleton_size, protective, settings)
+  // 2. The bypasses.
+  ranking = bypasses.rank(survey, tree, settings, room - tree.size)
+  kept_bypasses = ranking.bypasses.first_items(room - tree.size)
+
+  // 3. The spares.
+  var is_kept = network.flags_for(tree + kept_bypasses, survey)
   keep_first(edit is_kept, best_first(survey), room)
   map = flagged(survey, is_kept, true)
+
   prove network.are_flagged(map, survey, is_kept)
-  prove every link in tree + backups { map.has(link) }
-  proof weak_points.spares_stay_spare(tree + backups, map)
-  prove backups.size == room - skeleton_size or every link in survey { is_spare(link, map) }
-  prove if backups.size == room - skeleton_size {
-    every link in map { (tree + backups).has(link) }
+  prove every link in tree + kept_bypasses { map.has(link) }
+  proof weak_points.spares_stay_spare(tree + kept_bypasses, map)
+  prove kept_bypasses.size == room - tree.size or every link in survey { is_spare(link, map) }
+  prove if kept_bypasses.size == room - tree.size {
+    every link in map { (tree + kept_bypasses).has(link) }
   }
 
-  prove every at, link in backups {
+  prove every at, link in kept_bypasses {
     settings.is_good(link) or bypasses.no_good_bypass_is_left(survey, map, settings)
   } by {
-    weak_points.spares_stay_spare(tree + backups[..at], map)
+    weak_points.spares_stay_spare(tree + kept_bypasses[..at], map)
   }
 
   proof matches_once_all_are_kept(
     survey,
     settings.gateways,
     tree,
-    protective,
+    ranking.bypasses[..ranking.matching_count],
     map,
-    room - skeleton_size,
+    room - tree.size,
   )
   Plan {
     map,
     omitted: flagged(survey, is_kept, false),
     skeleton: tree,
-    bypasses: backups,
-    matching_size: skeleton_size + protective.size,
+    bypasses: kept_bypasses,
+    matching_size: tree.size + ranking.matching_count,
   }
 }
 

@@ -1,79 +1,37 @@
-// Ranks the links that would lower the skeleton's exposure.
-import ./bypasses
-import ./exposure { is_match, matches }
+// Picks the bypasses that protect routes to the gateways.
 import ./network { Link, best_first }
 import ./proofs/groups
 import ./relief { Loop, Relief }
-import ./settings { Settings }
-import ./weak_points { WeakPoints, is_spare }
+import ./weak_points { WeakPoints, are_needed, is_spare }
 
 // `most_points` is how many weak points the link bypassed when that was last worked out. Adding a
 // link never raises that for another.
 type Candidate { link: Link, closes: Loop, relief: Int = 0, most_points: Int = Int.max_value() }
 
-// Returns links to add to the skeleton until its exposure is the survey's. Each lowers it the most,
-// given those before it. The limit plays no part, so a larger one only gets more of the same list.
-//
-// If the good links aren't enough, the list goes on with every other good bypass, though those
-// lower nothing, and only then with poor links.
-pub fn rank(survey: [Link], skeleton: [Link], settings: Settings) -> List<Link> {
-  proved require is_connected_map(skeleton, survey)
-  claim every link in result { survey.has(link) }
-  claim bypasses.are_needed(skeleton, result)
-  claim bypasses.poor_ones_waited(survey, skeleton, result, settings)
-  claim matches(skeleton + result, survey, settings.gateways)
-  claim result.is_empty()
-    or not matches(skeleton + result[..result.size - 1], survey, settings.gateways)
+// Returns some of the links to add to the map, for as long as one lowers its exposure. Each lowers
+// it the most, given those before it.
+pub fn pick(links: [Link], map: [Link], gateways: [u16]) -> List<Link> {
+  proved require network.repeats_no_pair(links) and network.repeats_no_pair(map)
+  proved require network.keeps_connected(map, links)
+  claim every link in result { links.has(link) }
+  claim are_needed(map, result)
 
-  // The suggested limit rests on these checks, and `Relief` isn't proved.
-  var ranked = by_relief(survey, skeleton, settings)
-  if not is_match(skeleton + ranked, survey, settings.gateways) {
-    good = bypasses.all_good(survey, skeleton, ranked, settings)
-    ranked = good + by_relief(survey, skeleton + good, Settings { ..settings, poor_below: none })
-    if not is_match(skeleton + ranked, survey, settings.gateways) {
-      panic("the ranked links don't match the survey")
-    }
-  }
+  if gateways.is_empty() { return [] }
 
-  map = skeleton + ranked
-  if not ranked.is_empty() and is_match(map[..map.size - 1], survey, settings.gateways) {
-    panic("the last ranked link isn't needed to match the survey")
-  }
-
-  ranked
-}
-
-spec fn is_connected_map(map: [Link], survey: [Link]) -> Bool {
-  network.repeats_no_pair(survey)
-    and network.repeats_no_pair(map)
-    and network.keeps_connected(map, survey)
-    and every link in map { survey.has(link) }
-}
-
-// Returns good links to add to the map, for as long as one lowers its exposure.
-fn by_relief(survey: [Link], map: [Link], settings: Settings) -> List<Link> {
-  proved require is_connected_map(map, survey)
-  claim every link in result { survey.has(link) and settings.is_good(link) }
-  claim bypasses.are_needed(map, result) and network.repeats_no_pair(map + result)
-
-  if settings.gateways.is_empty() { return [] }
-
-  var relief = Relief.of(map, settings.gateways), weak = WeakPoints.of(map)
-  var candidates = List<Candidate>(), ranked = List<Link>()
+  var relief = Relief.of(map, gateways), weak = WeakPoints.of(map)
+  var candidates = List<Candidate>(), picked = List<Link>()
   in_map = Set.of(map)
-  for at in best_first(survey) {
-    link = survey[at]
-    if settings.is_poor(link) { continue }
-    proof groups.keeps_every_node(map, survey, link.a)
+  for at in best_first(links) {
+    link = links[at]
+    proof groups.keeps_every_node(map, links, link.a)
     if not in_map.has(link) and relief.loop_of(link) is some(closes) {
       candidates.push(Candidate { link, closes })
     }
   }
 
   loop {
-    invariant are_new(candidates, survey, weak, relief)
-    invariant every candidate in candidates { settings.is_good(candidate.link) }
-    invariant weak.map == map + ranked and network.repeats_no_pair(weak.map)
+    invariant are_new(candidates, links, weak, relief)
+    invariant weak.map == map + picked
 
     // Adding a link can raise another's relief, so they're all worked out again.
     var most = 0
@@ -82,18 +40,18 @@ fn by_relief(survey: [Link], map: [Link], settings: Settings) -> List<Link> {
       most = max(most, candidate.relief)
     }
 
-    if most == 0 { return ranked }
+    if most == 0 { return picked }
     best = break_tie(edit candidates, most, edit weak)
     candidates.retain(candidate => candidate.link != best)
     relief.add(best)
     weak.add(best)
-    ranked.push(best)
+    picked.push(best)
   }
 }
 
-spec fn are_new(candidates: [Candidate], survey: [Link], weak: WeakPoints, relief: Relief) -> Bool {
+spec fn are_new(candidates: [Candidate], links: [Link], weak: WeakPoints, relief: Relief) -> Bool {
   every candidate in candidates {
-    survey.has(candidate.link)
+    links.has(candidate.link)
       and not weak.map.has(candidate.link)
       and not relief.has(candidate.link)
   }

@@ -52,6 +52,11 @@ pub spec fn is_spare(link: Link, map: [Link]) -> Bool {
   every point: WeakPoint { not would_bypass(link, point, map) }
 }
 
+// Each of the bypasses goes around a weak point that the map has with those before it.
+pub spec fn are_needed(map: [Link], bypasses: [Link]) -> Bool {
+  every at, link in bypasses { not is_spare(link, map + bypasses[..at]) }
+}
+
 // These are all the points that the link would bypass, each of them once, and no others.
 pub spec fn are_bypassed(points: [WeakPoint], link: Link, map: [Link]) -> Bool {
   points.all_distinct(point => point)
