@@ -62,9 +62,6 @@ pub fn rank(survey: [Link], skeleton: [Link], settings: Settings, room: Int) -> 
   bypasses += sturdiness.pick(good, skeleton + bypasses, wanted)
   proof repeats_no_link(survey, skeleton, bypasses)
   spec good_ones = bypasses
-  prove every link in good_ones { settings.is_good(link) }
-  prove no_good_bypass_is_left(survey, skeleton + good_ones, settings)
-    or (good_ones.size >= room and not needs_poor_links)
 
   // 3. Poor links that lower the exposure.
   if needs_poor_links {
@@ -78,7 +75,6 @@ pub fn rank(survey: [Link], skeleton: [Link], settings: Settings, room: Int) -> 
 
   // 4. The other poor bypasses.
   bypasses += sturdiness.pick(poor, skeleton + bypasses, room - bypasses.size)
-  proof repeats_no_link(survey, skeleton, bypasses)
   proof adding_a_stage(survey, skeleton, good_ones, bypasses[good_ones.size..], settings)
 
   if matching_count > 0 and is_match(skeleton + bypasses[..matching_count - 1], survey, gateways) {

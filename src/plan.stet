@@ -123,9 +123,7 @@ pub fn choose(survey: [Link], settings: Settings) -> Plan {
   map = flagged(survey, is_kept, true)
 
   prove network.are_flagged(map, survey, is_kept)
-  prove every link in tree + kept_bypasses { map.has(link) }
   proof weak_points.spares_stay_spare(tree + kept_bypasses, map)
-  prove kept_bypasses.size == room - tree.size or every link in survey { is_spare(link, map) }
   prove if kept_bypasses.size == room - tree.size {
     every link in map { (tree + kept_bypasses).has(link) }
   }

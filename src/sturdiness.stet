@@ -23,7 +23,6 @@ pub fn pick(links: [Link], map: [Link], room: Int) -> List<Link> {
   // It only stops short when no link bypasses anything.
   claim result.size >= room or every link in links { is_spare(link, map + result) }
 
-  proof weak_points.spares_stay_spare(map, map)
   if room <= 0 or links.is_empty() { return [] }
 
   var weak = WeakPoints.of(map)

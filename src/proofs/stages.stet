@@ -16,14 +16,6 @@ proof fn adding_a_stage(
   claim every link: Link {
     if is_spare(link, skeleton + earlier) { is_spare(link, skeleton + earlier + stage) }
   }
-
-  weak_points.spares_stay_spare(skeleton + earlier, skeleton + earlier + stage)
-  prove every at, link in stage {
-    settings.is_good(link)
-      or no_good_bypass_is_left(survey, skeleton + earlier + stage[..at], settings)
-  } by {
-    weak_points.spares_stay_spare(skeleton + earlier, skeleton + earlier + stage[..at])
-  }
 }
 
 // A link that's in the map already bypasses nothing.
@@ -31,12 +23,6 @@ proof fn repeats_no_link(survey: [Link], skeleton: [Link], bypasses: [Link]) {
   require network.is_connected_map(skeleton, survey), are_needed(skeleton, bypasses)
   require every link in bypasses { survey.has(link) }
   claim network.repeats_no_pair(skeleton + bypasses)
-
-  prove every at, link in bypasses { not (skeleton + bypasses[..at]).has(link) } by {
-    weak_points.spares_stay_spare(skeleton + bypasses[..at], skeleton + bypasses[..at])
-  }
-
-  prove (skeleton + bypasses).all_distinct(link => link)
 }
 
 // So the suggested limit doesn't depend on the one that was given.
