@@ -33,7 +33,7 @@ NodeNumber is Shown {
 
 NodeNumber is FromText {
   misfit = "has to be a node's number, from 0 to 65535"
-  fn read(text: Str) -> NodeNumber? { NodeNumber { value: try u16.of(try text.parse_digits(10)) } }
+  fn read(text: Str) -> NodeNumber? { NodeNumber { value: try network.parse_node(text) } }
 }
 
 // Nor can a quality have a sign.
@@ -45,9 +45,7 @@ QualityNumber is Shown {
 
 QualityNumber is FromText {
   misfit = "has to be a quality, from 1 to 100"
-  fn read(text: Str) -> QualityNumber? {
-    QualityNumber { value: try Quality.of(try text.parse_digits(10)) }
-  }
+  fn read(text: Str) -> QualityNumber? { QualityNumber { value: try network.parse_quality(text) } }
 }
 
 Command is cli.Cli

@@ -9,6 +9,10 @@ pub type Quality = u8 where 1 <= it <= 100
 // A radio link between the nodes with these two numbers. It works in both directions.
 pub data Link { a: u16, b: u16, quality: Quality } where a != b
 
+// Surveys and options both write these numbers in digits alone, with no sign.
+pub fn parse_node(word: Str) -> u16? { u16.of(try word.parse_digits(10)) }
+pub fn parse_quality(word: Str) -> Quality? { Quality.of(try word.parse_digits(10)) }
+
 pub spec fn joins(link: Link, one: u16, other: u16) -> Bool {
   (link.a == one and link.b == other) or (link.a == other and link.b == one)
 }

@@ -3,7 +3,7 @@
 //     node 101 Gurb campanar
 //     node 102 Gurb escola
 //     link 101 102 87  # The last number is the link's quality.
-import ./network { Link, Quality }
+import ./network { Link, parse_node, parse_quality }
 
 pub type Survey { pub readonly links: List<Link> = [], names: Map<u16, Text> = Map() }
   claim network.repeats_no_pair(@links)
@@ -95,7 +95,7 @@ fn Survey.add_line(edit self, line: [u8], edit pairs: Set<(u16, u16)>) {
   match words {
     [] => {}
     ["node", number, _, ..] => {
-      node = parse_node(number)
+      node = parse_node(number) else fail Problem.bad_node
       if @names.has(node) { fail Problem.repeated_node }
       @names[node] = words[2..].join(" ")
     }
@@ -121,16 +121,11 @@ fn words_of(line: [u8]) -> List<Str> {
   text.cut('#').0.words().list()
 }
 
-fn parse_node(word: Str) -> u16 {
-  number = word.parse_digits(10) else fail Problem.bad_node
-  u16.of(number) else fail Problem.bad_node
-}
-
 fn parse_link(a_word: Str, b_word: Str, quality_word: Str) -> Link {
-  (a, b) = (parse_node(a_word), parse_node(b_word))
+  a = parse_node(a_word) else fail Problem.bad_node
+  b = parse_node(b_word) else fail Problem.bad_node
   if a == b { fail Problem.self_link }
-  percent = quality_word.parse_digits(10) else fail Problem.bad_quality
-  Link { a, b, quality: Quality.of(percent) else fail Problem.bad_quality }
+  Link { a, b, quality: parse_quality(quality_word) else fail Problem.bad_quality }
 }
 
 pub fn Survey.node_count(self) -> Size { @names.size }
