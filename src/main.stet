@@ -66,11 +66,13 @@ fn WriteOptions.settings(self) -> Settings {
   }
 }
 
-table Trouble | exit_code: u8 {
-  refused     | 1
-  bad_input   | 2
-  lost_output | 3
-  lost_report | 4  // The frame was saved.
+table Trouble         | exit_code: u8 {
+  refused             | 1
+  bad_input           | 2
+  frame_not_saved     | 3
+  links_not_printed   | 3
+  no_room_for_sandbox | 3
+  report_not_printed  | 4  // The frame was saved.
 }
 
 type Failure { trouble: Trouble, message: Text }
@@ -133,7 +135,7 @@ fn check_file_size_limit() {
   if unix.Process.resource_limit(:file_size) is :ok(allowed, _) and allowed < needed {
     message = "the limit on file size (ulimit -f) is {allowed} bytes, "
       + "and the old decoder's sandbox needs {needed}"
-    fail Failure { trouble: :lost_output, message }
+    fail Failure { trouble: :no_room_for_sandbox, message }
   }
 }
 
@@ -183,7 +185,8 @@ fn write_map(links: [Link], settings: Settings, out: Path) -> plan.Plan {
 
   claim io.save called or plan.no_connected_map_fits(links, limit) or check_file_size_limit failed
   claim if fails failure {
-    failure.trouble is :refused | :lost_output and io.save never returned _
+    failure.trouble is :refused | :no_room_for_sandbox | :frame_not_saved
+      and io.save never returned _
   }
 
   chosen = plan.choose(links, settings) catch e { fail refusal(e, settings.limit) }
@@ -198,7 +201,7 @@ fn write_map(links: [Link], settings: Settings, out: Path) -> plan.Plan {
     panic("every link fits, but the frame isn't the old writer's")
   }
 
-  io.save(out, bytes) catch e { fail Failure { trouble: :lost_output, message: "{e}" } }
+  io.save(out, bytes) catch e { fail Failure { trouble: :frame_not_saved, message: "{e}" } }
   chosen
 }
 
@@ -241,7 +244,7 @@ fn check_gateways(gateways: [u16], surveyed: Survey) {
 
 // The frame needs a file to itself, unless it's being thrown away.
 fn check_out(out: Path, survey_path: Path) {
-  claim if fails failure { failure.trouble is :bad_input | :lost_output }
+  claim if fails failure { failure.trouble is :bad_input | :frame_not_saved }
 
   if is_same_file(out, "/dev/null") { return }
   if is_same_file(out, survey_path) {
@@ -260,7 +263,7 @@ fn is_standard_output(out: Path) -> Bool {
 }
 
 fn is_same_file(out: Path, other: Path) -> Bool {
-  io.is_same_file(out, other) catch e { fail Failure { trouble: :lost_output, message: "{e}" } }
+  io.is_same_file(out, other) catch e { fail Failure { trouble: :frame_not_saved, message: "{e}" } }
 }
 
 fn run_write(survey_path: Path, settings: Settings, out: Path) {
@@ -282,7 +285,7 @@ fn run_write(survey_path: Path, settings: Settings, out: Path) {
   text = report.describe(surveyed, chosen, old_map(surveyed.links, settings.limit), settings)
   io.write_stdout(text) catch e {
     message = "the frame was saved, but the report is incomplete: {e}"
-    fail Failure { trouble: :lost_report, message }
+    fail Failure { trouble: :report_not_printed, message }
   }
 }
 
@@ -295,7 +298,7 @@ fn run_read(path: Path) {
 
   text = links.map(link => "link {link.a} {link.b} {link.quality}\n").join("")
   io.write_stdout(text) catch e {
-    fail Failure { trouble: :lost_output, message: "the output is incomplete: {e}" }
+    fail Failure { trouble: :links_not_printed, message: "the output is incomplete: {e}" }
   }
 }
 
