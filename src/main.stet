@@ -3,79 +3,17 @@
 import cli
 import io
 import system
-import unix
+import ./command_line { Command }
+import ./failure { Failure }
+import ./file_access
 import ./frame
 import ./legacy { Legacy }
-import ./network { Link, Quality }
+import ./network { Link }
+import ./old_code
 import ./plan
 import ./report
 import ./settings { Settings }
 import ./survey { Survey }
-
-// Fits a map of a mesh network into one small frame.
-type Command =
-  | write(survey: cli.File, WriteOptions)  // choose links from a survey, and write their frame
-  | read(frame: cli.File)                  // list a frame's links, as the old decoder reads them
-
-data WriteOptions {
-  limit: u64,                  // the most bytes that the frame may take
-  out: cli.File,               // where to write the frame
-  gateways: List<NodeNumber>,  // a node with an internet line
-  poor_below: QualityNumber?,  // links below this quality go last
-}
-
-// A plain u16 would also take a sign, which a survey's numbers can't have.
-data NodeNumber { value: u16 }
-
-NodeNumber is Shown {
-  fn text(self) -> Text { "{@value}" }
-}
-
-NodeNumber is FromText {
-  misfit = "has to be a node's number, from 0 to 65535"
-  fn read(text: Str) -> NodeNumber? { NodeNumber { value: try network.parse_node(text) } }
-}
-
-// Nor can a quality have a sign.
-data QualityNumber { value: Quality }
-
-QualityNumber is Shown {
-  fn text(self) -> Text { "{@value}" }
-}
-
-QualityNumber is FromText {
-  misfit = "has to be a quality, from 1 to 100"
-  fn read(text: Str) -> QualityNumber? { QualityNumber { value: try network.parse_quality(text) } }
-}
-
-Command is cli.Cli
-
-WriteOptions is cli.Cli {
-  limit as "-l --limit BYTES",
-  out as "-o --out FRAME",
-  gateways as "-g --gateway NODE",
-  poor_below as "-p --poor-below QUALITY"
-}
-
-fn WriteOptions.settings(self) -> Settings {
-  Settings {
-    // As with the old writer, room beyond the largest frame just goes unused.
-    limit: u16(min(@limit, frame.max_bytes)),
-    gateways: @gateways.map(node => node.value),
-    poor_below: @poor_below?.value,
-  }
-}
-
-table Trouble         | exit_code: u8 {
-  refused             | 1
-  bad_input           | 2
-  frame_not_saved     | 3
-  links_not_printed   | 3
-  no_room_for_sandbox | 3
-  report_not_printed  | 4  // The frame was saved.
-}
-
-type Failure { trouble: Trouble, message: Text }
 
 // Only `write_map` changes a file, and only by `io.save`, so its claims cover all that's written.
 claim never uses files except [files.read, io.save]
@@ -107,14 +45,10 @@ claim before report.describe(_, _, _, settings) {
   }
 }
 
-fn read_file(path: Path) -> List<u8> {
-  io.read(path) catch e { fail Failure { trouble: :bad_input, message: "{e}" } }
-}
-
 fn read_survey(path: Path) -> Survey {
   claim if fails failure { failure.trouble is :bad_input }
 
-  contents = read_file(path)
+  contents = file_access.read_file(path)
   survey.parse(contents) catch e {
     message = match e {
       survey.BadLine(line) => "line {line.number}: {line.problem.message}"
@@ -122,20 +56,6 @@ fn read_survey(path: Path) -> Survey {
     }
 
     fail Failure { trouble: :bad_input, message }
-  }
-}
-
-// A call of the old code panics if its sandbox can't make its file, so this has to come first.
-fn check_file_size_limit() {
-  claim fails == any unix.Process.resource_limit(resource) returned :ok(allowed, _) {
-    resource is :file_size and allowed < legacy.sandbox_file_bytes
-  }
-
-  needed = legacy.sandbox_file_bytes
-  if unix.Process.resource_limit(:file_size) is :ok(allowed, _) and allowed < needed {
-    message = "the limit on file size (ulimit -f) is {allowed} bytes, "
-      + "and the old decoder's sandbox needs {needed}"
-    fail Failure { trouble: :no_room_for_sandbox, message }
   }
 }
 
@@ -183,7 +103,9 @@ fn write_map(links: [Link], settings: Settings, out: Path) -> plan.Plan {
     result.omitted == links.filter(link => not result.map.has(link))
   }
 
-  claim io.save called or plan.no_connected_map_fits(links, limit) or check_file_size_limit failed
+  claim io.save called
+    or plan.no_connected_map_fits(links, limit)
+    or old_code.check_file_size_limit failed
   claim if fails failure {
     failure.trouble is :refused | :no_room_for_sandbox | :frame_not_saved
       and io.save never returned _
@@ -191,32 +113,10 @@ fn write_map(links: [Link], settings: Settings, out: Path) -> plan.Plan {
 
   chosen = plan.choose(links, settings) catch e { fail refusal(e, settings.limit) }
   bytes = frame.encode(chosen.map)
-  check_file_size_limit()
-  decoded = Legacy.decode(bytes) catch damage {
-    panic("the old decoder refused the new frame: {damage.message}")
-  }
-
-  if decoded != chosen.map { panic("the old decoder read other links than were chosen") }
-  if frame.size_for(links.size) <= settings.limit and old_frame(links, settings.limit) != bytes {
-    panic("every link fits, but the frame isn't the old writer's")
-  }
-
+  old_code.check_file_size_limit()
+  old_code.check_frame(bytes, chosen.map, links, settings.limit)
   io.save(out, bytes) catch e { fail Failure { trouble: :frame_not_saved, message: "{e}" } }
   chosen
-}
-
-fn old_frame(links: [Link], limit: u16) -> List<u8> {
-  Legacy.encode(links, limit) catch _ { panic("the old writer has no room where the new one has") }
-}
-
-// The links that the old writer would have sent.
-fn old_map(links: [Link], limit: u16) -> List<Link> {
-  map = Legacy.decode(old_frame(links, limit)) catch damage {
-    panic("the old decoder refused the old writer's frame: {damage.message}")
-  }
-
-  if not links.starts_with(map) { panic("the old writer sent other links than the first ones") }
-  map
 }
 
 fn refusal(too_small: plan.TooSmall, limit: u16) -> Failure {
@@ -242,30 +142,6 @@ fn check_gateways(gateways: [u16], surveyed: Survey) {
   }
 }
 
-// The frame needs a file to itself, unless it's being thrown away.
-fn check_out(out: Path, survey_path: Path) {
-  claim if fails failure { failure.trouble is :bad_input | :frame_not_saved }
-
-  if is_same_file(out, "/dev/null") { return }
-  if is_same_file(out, survey_path) {
-    fail Failure { trouble: :bad_input, message: "--out is the survey itself" }
-  }
-
-  if is_standard_output(out) {
-    fail Failure { trouble: :bad_input, message: "--out is standard output, where the report goes" }
-  }
-}
-
-// /dev/tty stands for the terminal, but is a device of its own.
-fn is_standard_output(out: Path) -> Bool {
-  is_same_file(out, "/dev/stdout")
-    or (Terminal.is_terminal(:output) and is_same_file(out, "/dev/tty"))
-}
-
-fn is_same_file(out: Path, other: Path) -> Bool {
-  io.is_same_file(out, other) catch e { fail Failure { trouble: :frame_not_saved, message: "{e}" } }
-}
-
 fn run_write(survey_path: Path, settings: Settings, out: Path) {
   // The report is about the frame that was saved, and a run that succeeds has printed it.
   claim before report.describe(surveyed, chosen, _, described) {
@@ -280,9 +156,10 @@ fn run_write(survey_path: Path, settings: Settings, out: Path) {
 
   surveyed = read_survey(survey_path)
   check_gateways(settings.gateways, surveyed)
-  check_out(out, survey_path)
+  file_access.check_out(out, survey_path)
   chosen = write_map(surveyed.links, settings, out)
-  text = report.describe(surveyed, chosen, old_map(surveyed.links, settings.limit), settings)
+  text =
+    report.describe(surveyed, chosen, old_code.old_map(surveyed.links, settings.limit), settings)
   io.write_stdout(text) catch e {
     message = "the frame was saved, but the report is incomplete: {e}"
     fail Failure { trouble: :report_not_printed, message }
@@ -290,8 +167,8 @@ fn run_write(survey_path: Path, settings: Settings, out: Path) {
 }
 
 fn run_read(path: Path) {
-  contents = read_file(path)
-  check_file_size_limit()
+  contents = file_access.read_file(path)
+  old_code.check_file_size_limit()
   links = Legacy.decode(contents) catch damage {
     fail Failure { trouble: :refused, message: "the old decoder refused it: {damage.message}" }
   }

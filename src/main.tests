@@ -160,12 +160,6 @@ test "nothing is written if the old code disagrees"
   expect Fs.files.is_empty()
 }
 
-test "the old writer's map isn't measured unless it's the survey's first links" {
-  Legacy.decode.answer_next([town_links[0], town_links[0]])
-  sim.allow_panics(1)
-  expect tasks.isolated(() => old_map(town_links, 17)) fails tasks.StopReport { .. }
-}
-
 const osona: [u8] = embed "../examples/osona.survey"
 
 test "in Osona, 97 bytes leave no weak point, where the old writer cuts off villages"
@@ -820,9 +814,4 @@ test "when nothing can be printed, the exit code says whether the map was replac
     expect read_file_bytes("earlier") == Legacy.encode(town_links, 27)
     expect run_without_output("read earlier") == failed(3, "the output is incomplete: {reason}")
   })
-}
-
-test "a system that can't give its limit on file size doesn't stop a run" {
-  unix.Process.resource_limit.answer_next(:failed(:unsupported))
-  check_file_size_limit()
 }
