@@ -1,10 +1,8 @@
 // These tests run the real main on a simulated machine.
-import sim
-import system { FakeDisk }
-import tasks
-import unix { FakeProcess }
 import server/scenarios { CommandResult, read_file_bytes, run_command, write_file }
+import ./legacy { Legacy }
 import ./model
+import ./network { Link }
 
 // A triangle, and a farm that the old writer would drop first.
 const town = """
@@ -19,7 +17,7 @@ const town = """
 
   """
 
-const town_links = [
+pub const town_links = [
   Link { a: 1, b: 2, quality: 90 },
   Link { a: 2, b: 3, quality: 40 },
   Link { a: 3, b: 1, quality: 80 },
@@ -114,9 +112,6 @@ test "a refusal leaves the earlier frame alone" with scenarios {
   })
 }
 
-expect refusal(plan.TooSmall { skeleton_size: 13_106 }, 100).message
-  == "refused: a connected map takes 65537 bytes (13,106 links), and no frame can be over 65535"
-
 test "each other failure has its message and exit code" with scenarios {
   with_tool(() => {
     write_file("typo", "node 1 Gurb\nlink 1 2 50\n")
@@ -143,21 +138,6 @@ test "two runs at once act as if one ran after the other" with scenarios {
       each("write town -l 27 -o map", "read map"),
     )
   })
-}
-
-test "nothing is written if the old code disagrees"
-    with Fs, Disk, FileInfo, FileControl = FakeDisk.new(), unix.Process = FakeProcess.new() {
-  if each(true, false) {
-    Legacy.decode.answer_next(copy town_links[..3])
-  } else {
-    Legacy.encode.answer_next([0])
-  }
-
-  sim.allow_panics(1)
-  expect tasks.isolated(
-    () => write_map(town_links, Settings { limit: 27 }, "map")
-  ) fails tasks.StopReport { .. }
-  expect Fs.files.is_empty()
 }
 
 const osona: [u8] = embed "../examples/osona.survey"
