@@ -1,6 +1,4 @@
-import ./model
-
-fn link(a: u16, b: u16) -> Link { Link { a, b, quality: 50 } }
+import ./model { link }
 
 // Each failure's count, and the nodes that it would name.
 fn Exposure.summary(self) -> Map<WeakPoint, (Int, List<u16>)> {
@@ -9,10 +7,10 @@ fn Exposure.summary(self) -> Map<WeakPoint, (Int, List<u16>)> {
   )
 }
 
-const street = [link(1, 2), link(2, 3), link(3, 4)]
+const row = [link(1, 2), link(2, 3), link(3, 4)]
 
 test "each failure cuts off what's behind it, and a gateway's cuts off everyone else" {
-  exposure = Exposure.of(street, [1])
+  exposure = Exposure.of(row, [1])
   expect exposure.summary() == Map.of_pairs([
     (WeakPoint.node(1), (3, [2, 3, 4])),
     (:link(link(1, 2)), (3, [2, 3, 4])),
@@ -25,14 +23,14 @@ test "each failure cuts off what's behind it, and a gateway's cuts off everyone 
   expect exposure.total() == 12 and exposure.count(:node(4)) == 0
 }
 
-test "with a gateway at each end, no single failure cuts off a street" {
-  expect Exposure.of(street, [4, 1, 4]).cut_off_by.is_empty()
+test "with a gateway at each end, no single failure cuts off a row of roofs" {
+  expect Exposure.of(row, [4, 1, 4]).cut_off_by.is_empty()
 }
 
 // 0 is also the number that's made up for the internet.
 test "a node that never had a route isn't cut off" {
-  expect Exposure.of(street, [each(u16(0), u16(9))]).cut_off_by.is_empty()
-  expect Exposure.of(street + [link(5, 6)], [0, 5]).total() == 2
+  expect Exposure.of(row, [each(u16(0), u16(9))]).cut_off_by.is_empty()
+  expect Exposure.of(row + [link(5, 6)], [0, 5]).total() == 2
 }
 
 test "it agrees with switching off each node and link in turn" (seed: u64) {

@@ -1,8 +1,7 @@
 // These tests run the real main on a simulated machine.
 import server/scenarios { CommandResult, read_file_bytes, run_command, write_file }
 import ./legacy { Legacy }
-import ./model
-import ./network { Link }
+import ./model { link }
 
 // A triangle, and a farm that the old writer would drop first.
 const town = """
@@ -17,12 +16,7 @@ const town = """
 
   """
 
-pub const town_links = [
-  Link { a: 1, b: 2, quality: 90 },
-  Link { a: 2, b: 3, quality: 40 },
-  Link { a: 3, b: 1, quality: 80 },
-  Link { a: 3, b: 4, quality: 60 },
-]
+pub const town_links = [link(1, 2, 90), link(2, 3, 40), link(3, 1, 80), link(3, 4, 60)]
 
 const town_report = """
   Wrote 22 bytes: 3 skeleton links, 0 bypasses and 0 spares.
@@ -430,7 +424,7 @@ test "nodes that never had a route to a gateway are named once" with scenarios {
   })
 }
 
-const street = """
+const two_ends = """
   node 1 Gurb
   node 2 Vic
   node 3 Tona
@@ -444,7 +438,7 @@ const street = """
 
   """
 
-const street_report = """
+const two_ends_report = """
   Wrote 27 bytes: 3 skeleton links, 1 bypass and 0 spares.
 
                links  separate parts  single points of failure
@@ -465,9 +459,9 @@ const street_report = """
 
 test "the suggested limit may be below the given one" with scenarios {
   with_tool(() => {
-    write_file("line", street)
+    write_file("line", two_ends)
     expect run_command("write line --limit 27 --out map --gateway 1 --gateway 4")
-      == CommandResult { stdout: street_report }
+      == CommandResult { stdout: two_ends_report }
   })
 }
 

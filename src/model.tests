@@ -4,10 +4,10 @@ import random
 import ./network { Link, Quality }
 import ./weak_points { WeakPoint }
 
+pub fn link(a: u16, b: u16, quality: Quality = 50) -> Link { Link { a, b, quality } }
+
 // Links with the given ends, all of one quality.
-pub fn links_between(ends: [(u16, u16)]) -> List<Link> {
-  ends.map(((a, b)) => Link { a, b, quality: 50 })
-}
+pub fn links_between(ends: [(u16, u16)]) -> List<Link> { ends.map(((a, b)) => link(a, b)) }
 
 // Up to `max_links` links among `node_count` nodes. Few qualities are used, so that there are ties.
 pub fn random_links(seed: u64, node_count: Size, max_links: Size) -> List<Link> {

@@ -1,5 +1,5 @@
 import ./legacy { Legacy }
-import ./model
+import ./model { link }
 import ./network { Quality }
 
 fn limit_for(link_count: Int) -> u16 { u16(7 + 5 * link_count) }
@@ -7,6 +7,8 @@ fn limit_for(link_count: Int) -> u16 { u16(7 + 5 * link_count) }
 fn room_for(link_count: Int, gateways: [u16] = [], poor_below: Quality? = none) -> Settings {
   Settings { limit: limit_for(link_count), gateways, poor_below }
 }
+
+const chain: List<Link> = [link(1, 2, 99), link(2, 3, 99), link(3, 4, 99), link(4, 5, 99)]
 
 test "a village that's listed last stays connected" {
   survey = model.links_between([(1, 2), (2, 3), (3, 1), (3, 4)])
@@ -88,10 +90,10 @@ test "the plan is the model's, whatever the room" (seed: u64, extra: u8) {
 }
 
 test "a bypass comes before a better link, and the best of the rest is the spare" {
-  path = [(1, 2), (2, 3), (3, 4)].map(((a, b)) => Link { a: u16(a), b: u16(b), quality: 100 })
-  fair = Link { a: 1, b: 3, quality: 60 }
-  good = Link { a: 2, b: 4, quality: 70 }
-  bypass = Link { a: 1, b: 4, quality: 5 }
+  path: List<Link> = [link(1, 2, 100), link(2, 3, 100), link(3, 4, 100)]
+  fair = link(1, 3, 60)
+  good = link(2, 4, 70)
+  bypass = link(1, 4, 5)
   survey = path + [fair, good, bypass]
   expect choose(survey, room_for(4)).omitted == [fair, good]
   expect choose(survey, room_for(5)).omitted == [fair]
@@ -121,19 +123,17 @@ test "a bypass keeps its room even if later ones do its job too" {
 // The fourth side would close a loop, but the skeleton is chosen for quality.
 test "a skeleton link keeps its room even if the map would be sturdier without it" {
   sides = model.links_between([(1, 2), (2, 3), (3, 4), (4, 1)])
-  diagonal = Link { a: 1, b: 3, quality: 99 }
+  diagonal = link(1, 3, 99)
   plan = choose(sides + [diagonal], room_for(4))
   expect plan.skeleton.has(diagonal) and plan.omitted == [sides[3]]
   expect model.weak_point_count(plan.map) == 2 and model.weak_point_count(sides) == 0
 }
 
 test "a bypass that lowers nothing comes after one that does, and before a spare" {
-  path =
-    [(1, 2), (2, 3), (3, 4), (4, 5)].map(((a, b)) => Link { a: u16(a), b: u16(b), quality: 99 })
-  lowers = Link { a: 3, b: 5, quality: 10 }
-  lowers_nothing = Link { a: 1, b: 4, quality: 20 }
-  spare = Link { a: 1, b: 3, quality: 90 }
-  survey = path + [spare, lowers_nothing, lowers]
+  lowers = link(3, 5, 10)
+  lowers_nothing = link(1, 4, 20)
+  spare = link(1, 3, 90)
+  survey = chain + [spare, lowers_nothing, lowers]
   plan = choose(survey, room_for(6, [1, 4]))
   expect plan.bypasses == [lowers, lowers_nothing] and plan.omitted == [spare]
 }
@@ -145,10 +145,6 @@ test "the order of the gateways and their repeats don't matter" (seed: u64, extr
   expect choose(survey, room_for(room, gateways))
     == choose(survey, room_for(room, gateways.reversed() + gateways))
 }
-
-fn link(a: u16, b: u16, quality: Quality) -> Link { Link { a, b, quality } }
-
-const chain: List<Link> = [link(1, 2, 99), link(2, 3, 99), link(3, 4, 99), link(4, 5, 99)]
 
 test "a good bypass comes before a poor one that does more, and the named quality is good" {
   (short, long) = (link(1, 3, 30), link(1, 5, 29))

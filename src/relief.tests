@@ -1,8 +1,6 @@
-import ./model
+import ./model { link }
 
 fn Relief.from_adding(self, link: Link) -> Int { @from_closing(@loop_of(link) else return 0) }
-
-fn link(a: u16, b: u16) -> Link { Link { a, b, quality: 50 } }
 
 // Nodes 3, 4 and 6 hang from node 2. A link from the gateway to 4 only helps 3 once those are
 // linked.

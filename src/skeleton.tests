@@ -1,14 +1,9 @@
-import ./model
+import ./model { link }
 
 expect find([]).is_empty()
 
 test "a loop loses its worst link" {
-  links = [
-    Link { a: 1, b: 2, quality: 10 },
-    Link { a: 2, b: 3, quality: 90 },
-    Link { a: 3, b: 1, quality: 80 },
-  ]
-
+  links = [link(1, 2, 10), link(2, 3, 90), link(3, 1, 80)]
   expect find(links) == links[1..]
 }
 

@@ -1,9 +1,8 @@
-import ./model
+import ./model { link }
 import ./skeleton
 
 test "a worse link that closes a long loop beats a better one that closes a short loop" {
-  survey = model.links_between([(1, 2), (2, 3), (3, 4), (4, 5)])
-    + [Link { a: 1, b: 3, quality: 50 }, Link { a: 1, b: 5, quality: 5 }]
+  survey = model.links_between([(1, 2), (2, 3), (3, 4), (4, 5)]) + [link(1, 3, 50), link(1, 5, 5)]
 
   expect pick(survey, survey[..4], 0).is_empty()
   expect pick(survey, survey[..4], each(1, 2)) == [survey[5]]

@@ -1,6 +1,4 @@
-import ./model
-
-fn link(a: u16, b: u16) -> Link { Link { a, b, quality: 50 } }
+import ./model { link }
 
 expect WeakPoints.of([]).count() == 0
 
