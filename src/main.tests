@@ -78,23 +78,36 @@ test "every limit that all the links fit in gets the old writer's frame" (offset
   })
 }
 
-test "the frame and the omissions are the model's, from any survey's text" (seed: u64, offset: u8)
+test "the frame, the omissions and the counts of poor links are the model's" (seed: u64, offset: u8)
     with scenarios {
   links = model.any_survey(seed)
-  needed = 7 + 5 * model.rank(links).skeleton.size
-  limit = needed - 6 + Int(offset) % 40
+  poor_below = model.each_choice_of_poor_below(seed, links)
+  poor_option = if poor_below is some(quality) { " -p {quality}" } else { "" }
+  ranking = model.rank(links, [], poor_below)
+  needed = 7 + 5 * ranking.skeleton.size
+  limit = needed - 6 + Int(offset) % 56
   with_tool(() => {
     write_file("drawn", model.text_of(links))
-    written = run_command("write drawn --limit {limit} --out map")
+    written = run_command("write drawn --limit {limit} --out map{poor_option}")
     if limit < needed {
       expect written.exit_code == 1 and written.stderr.contains("takes {needed} bytes")
       expect read_file_bytes("map") is none
-    } else {
-      map = model.best_map(links, (limit - 7) / 5)
-      omissions = links.filter(link => not map.has(link)).map(link => model.omission(map, link))
-      expect written.exit_code == 0 and written.stdout.lines()[8..] == omissions.join("").lines()
-      expect read_file_bytes("map") == Legacy.encode(map, 65_535)
+      return
     }
+
+    map = ranking.map(links, (limit - 7) / 5)
+    expect written.exit_code == 0 and read_file_bytes("map") == Legacy.encode(map, 65_535)
+
+    var lines = written.stdout.lines()
+    if poor_below is some(quality) {
+      in_map = map.count(link => link.quality < quality)
+      in_survey = links.count(link => link.quality < quality)
+      counts = lines.remove(1)
+      expect counts == "Below quality {quality}: {in_map} in this map, {in_survey} in the survey."
+    }
+
+    omissions = links.filter(link => not map.has(link)).map(link => model.omission(map, link))
+    expect lines[8..] == omissions.join("").lines()
   })
 }
 
@@ -654,25 +667,6 @@ test "the suggested limit has room for the good bypass that a poor one waits for
       == CommandResult { stdout: farm_report }
     expect run_command("write farm --limit 32 --out map -p 30 -g 1 -g 2")
       == CommandResult { stdout: matched_farm_report }
-  })
-}
-
-test "with --poor-below, the frame is the model's, and its counts are true" (seed: u64, extra: u8)
-    with scenarios {
-  links = model.any_survey(seed)
-  poor_below = model.any_poor_below(seed, links)
-  room = model.rank(links).skeleton.size + Int(extra) % 10
-  map = model.best_map(links, room, [], poor_below)
-  in_map = map.count(link => link.quality < poor_below)
-  in_survey = links.count(link => link.quality < poor_below)
-  omissions = links.filter(link => not map.has(link)).map(link => model.omission(map, link))
-  with_tool(() => {
-    write_file("drawn", model.text_of(links))
-    written = run_command("write drawn -l {7 + 5 * room} -o map -p {poor_below}")
-    expect read_file_bytes("map") == Legacy.encode(map, 65_535)
-    expect written.stdout.lines()[1]
-      == "Below quality {poor_below}: {in_map} in this map, {in_survey} in the survey."
-    expect written.stdout.lines()[9..] == omissions.join("").lines()
   })
 }
 

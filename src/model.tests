@@ -130,11 +130,21 @@ pub fn any_gateways(seed: u64, links: [Link]) -> List<u16> {
   List.filled_by(1 + rng.below(3), _ => rng.choice(nodes_of(links)) else 0)
 }
 
+// Each test that calls this is run without gateways, and then with some.
+pub fn each_choice_of_gateways(seed: u64, links: [Link]) -> List<u16> {
+  if each(false, true) { any_gateways(seed, links) } else { [] }
+}
+
 // The quality of one of the links, or one more, so that links often lie on each side of the line.
 pub fn any_poor_below(seed: u64, links: [Link]) -> Quality {
   var rng = random.new(seed +% 1)
   quality = rng.choice(links)?.quality else 100
   Quality.of(Int(quality) + rng.below(2)) else 100
+}
+
+// Each test that calls this is run without `--poor-below`, and then with it.
+pub fn each_choice_of_poor_below(seed: u64, links: [Link]) -> Quality? {
+  if each(false, true) { any_poor_below(seed, links) } else { none }
 }
 
 pub fn reached(map: [Link], gateways: [u16]) -> Set<u16> {
@@ -208,12 +218,16 @@ pub fn risks(map: [Link], survey: [Link], gateways: [u16]) -> Text {
   text
 }
 
+pub fn is_poor(link: Link, poor_below: Quality?) -> Bool {
+  link.quality < (poor_below else return false)
+}
+
 // All of a survey's links, in the order that README.md gives them room.
 pub data Ranking { skeleton: List<Link> = [], bypasses: List<Link> = [], spares: List<Link> = [] }
 
 // Each list is filled from the good links, and then in the same way from the poor ones.
-pub fn rank(survey: [Link], gateways: [u16] = [], poor_below: Quality = 1) -> Ranking {
-  good = survey.filter(link => link.quality >= poor_below)
+pub fn rank(survey: [Link], gateways: [u16] = [], poor_below: Quality? = none) -> Ranking {
+  good = survey.filter(link => not is_poor(link, poor_below))
   turns = [good, survey.filter(link => not good.has(link))]
   var ranking = Ranking {}
   for links in turns {
@@ -245,13 +259,8 @@ fn Ranking.add_bypasses(edit self, allowed: [Link], gateways: [u16]) {
   }
 }
 
-pub fn best_map(
-  survey: [Link],
-  room: Size,
-  gateways: [u16] = [],
-  poor_below: Quality = 1,
-) -> List<Link> {
-  ranking = rank(survey, gateways, poor_below)
-  in_order = ranking.skeleton + ranking.bypasses + ranking.spares
+// The map that has room for this many of the survey's links.
+pub fn Ranking.map(self, survey: [Link], room: Size) -> List<Link> {
+  in_order = @skeleton + @bypasses + @spares
   survey.filter(link => in_order.first_items(room).has(link))
 }

@@ -23,14 +23,9 @@ test "an empty survey needs room for an empty map" {
   expect choose([], Settings { limit: 6 }) fails TooSmall { skeleton_size: 0 }
 }
 
-// Each test that calls this is run without gateways, and then with some.
-fn each_choice_of_gateways(seed: u64, survey: [Link]) -> List<u16> {
-  if each(false, true) { model.any_gateways(seed, survey) } else { [] }
-}
-
 test "a limit is refused only if no connecting map fits" (seed: u64) {
   survey = model.random_links(seed, 6, 7)
-  gateways = each_choice_of_gateways(seed, survey)
+  gateways = model.each_choice_of_gateways(seed, survey)
   fewest = model.connecting_maps(survey).map(map => map.size).min() else panic("the survey is one")
   expect choose(survey, Settings { limit: limit_for(fewest) - 1, gateways }) fails TooSmall { .. }
   for room in fewest..=survey.size {
@@ -53,40 +48,9 @@ test "a large survey needs a link for each node but one in each part" (seed: u64
 test "when everything fits, the bytes are the old writer's" (seed: u64, slack: u8) {
   survey = model.random_links(seed, 9, 30)
   limit = limit_for(survey.size) + slack
-  gateways = each_choice_of_gateways(seed, survey)
+  gateways = model.each_choice_of_gateways(seed, survey)
   expect frame.encode(choose(survey, Settings { limit, gateways }).map)
     == Legacy.encode(survey, limit)
-}
-
-// This judges the maps alone: it adds room for one link at a time, and looks at what got it.
-test "no room goes to a spare link while a bypass is left out" (seed: u64) {
-  survey = each(model.random_links(seed, 8, 18), model.any_survey(seed))
-  fewest = model.rank(survey).skeleton.size
-  gateways = each_choice_of_gateways(seed, survey)
-  var map = choose(survey, room_for(fewest, gateways)).map
-  for room in fewest + 1..=survey.size {
-    larger = choose(survey, room_for(room, gateways)).map
-    added = larger.filter(link => not map.has(link))
-    expect larger.size == room and added.size == 1
-    if model.needed_between(map, added[0].a, added[0].b).is_empty() {
-      omitted = survey.filter(link => not map.has(link))
-      expect omitted.all(link => model.needed_between(map, link.a, link.b).is_empty())
-    }
-
-    map = larger
-  }
-}
-
-test "the plan is the model's, whatever the room" (seed: u64, extra: u8) {
-  survey = model.any_survey(seed)
-  gateways = each_choice_of_gateways(seed, survey)
-  ranking = model.rank(survey, gateways)
-  room_left = Int(extra) % 10
-  room = ranking.skeleton.size + room_left
-  plan = choose(survey, room_for(room, gateways))
-  expect plan.map == model.best_map(survey, room, gateways)
-  expect plan.skeleton == survey.filter(link => ranking.skeleton.has(link))
-  expect plan.bypasses == ranking.bypasses.first_items(room_left)
 }
 
 test "a bypass comes before a better link, and the best of the rest is the spare" {
@@ -170,40 +134,6 @@ test "a poor link that connects a farm comes before a good bypass" {
   }
 }
 
-test "with poor links, the plan is the model's, whatever the room" (seed: u64) {
-  survey = model.any_survey(seed)
-  poor_below = model.any_poor_below(seed, survey)
-  gateways = each_choice_of_gateways(seed, survey)
-  ranking = model.rank(survey, gateways, poor_below)
-  in_order = ranking.skeleton + ranking.bypasses + ranking.spares
-  for room in ranking.skeleton.size..=survey.size {
-    plan = choose(survey, room_for(room, gateways, poor_below))
-    expect plan.map == survey.filter(link => in_order[..room].has(link))
-    expect plan.bypasses == ranking.bypasses.first_items(room - ranking.skeleton.size)
-  }
-}
-
-// This judges the maps alone, like the test of spares above.
-test "a poor link waits for the good bypasses, and a spare for them all" (seed: u64) {
-  survey = each(model.random_links(seed, 8, 18), model.any_survey(seed))
-  poor_below = model.any_poor_below(seed, survey)
-  gateways = each_choice_of_gateways(seed, survey)
-  fewest = model.rank(survey).skeleton.size
-  var map = choose(survey, room_for(fewest, gateways, poor_below)).map
-  expect map == choose(survey, room_for(fewest)).map
-  for room in fewest + 1..=survey.size {
-    larger = choose(survey, room_for(room, gateways, poor_below)).map
-    added = larger.filter(link => not map.has(link))
-    expect larger.size == room and added.size == 1
-    omitted = survey.filter(link => not map.has(link))
-    useful = omitted.filter(link => not model.needed_between(map, link.a, link.b).is_empty())
-    rivals = if useful.is_empty() { omitted } else { useful }
-    expect rivals.has(added[0])
-    expect added[0].quality >= poor_below or rivals.all(link => link.quality < poor_below)
-    map = larger
-  }
-}
-
 test "a good bypass that lowers nothing comes before a poor one that would, and a spare doesn't" {
   (lowers, lowers_nothing, spare) = (link(3, 5, 10), link(1, 4, 40), link(1, 3, 90))
   survey = chain + [lowers, spare, lowers_nothing]
@@ -223,4 +153,40 @@ test "a good bypass is weighed with the poor links that the skeleton has" {
   (near, far) = (link(3, 5, 50), link(1, 3, 60))
   survey = chain + [link(5, 6, 10), far, near]
   expect choose(survey, room_for(6, [6], 30)).bypasses == [near]
+}
+
+// This judges the maps alone: it adds room for one link at a time, and looks at what got it.
+test "a spare waits for every bypass, and a poor link for the good ones of its kind" (seed: u64) {
+  survey = each(model.random_links(seed, 8, 18), model.any_survey(seed))
+  gateways = model.each_choice_of_gateways(seed, survey)
+  poor_below = model.each_choice_of_poor_below(seed, survey)
+  fewest = model.rank(survey).skeleton.size
+  var map = choose(survey, room_for(fewest, gateways, poor_below)).map
+  expect map == choose(survey, room_for(fewest)).map
+  for room in fewest + 1..=survey.size {
+    larger = choose(survey, room_for(room, gateways, poor_below)).map
+    added = larger.filter(link => not map.has(link))
+    expect larger.size == room and added.size == 1
+    omitted = survey.filter(link => not map.has(link))
+    useful = omitted.filter(link => not model.needed_between(map, link.a, link.b).is_empty())
+    rivals = if useful.is_empty() { omitted } else { useful }
+    expect rivals.has(added[0])
+    expect not model.is_poor(added[0], poor_below)
+      or rivals.all(link => model.is_poor(link, poor_below))
+    map = larger
+  }
+}
+
+test "the plan is the model's, whatever the room" (seed: u64) {
+  survey = model.any_survey(seed)
+  gateways = model.each_choice_of_gateways(seed, survey)
+  poor_below = model.each_choice_of_poor_below(seed, survey)
+  ranking = model.rank(survey, gateways, poor_below)
+  fewest = ranking.skeleton.size
+  for room in fewest..=max(survey.size, fewest + 9) {
+    plan = choose(survey, room_for(room, gateways, poor_below))
+    expect plan.map == ranking.map(survey, room)
+    expect plan.skeleton == survey.filter(link => ranking.skeleton.has(link))
+    expect plan.bypasses == ranking.bypasses.first_items(room - fewest)
+  }
 }
