@@ -32,11 +32,11 @@ const town_report = """
 
   """
 
-fn with_tool(scene: fn()) {
+pub fn with_tool(scene: fn()) {
   scenarios.run(main, autostart: false, files: [("town", town), ("earlier", "a frame")], scene)
 }
 
-fn failed(exit_code: Int, message: Str) -> CommandResult {
+pub fn failed(exit_code: Int, message: Str) -> CommandResult {
   CommandResult { exit_code, stderr: "meshmap: {message}\n" }
 }
 
@@ -201,7 +201,7 @@ test "a survey with a node and no links gets its 7-byte frame" with scenarios {
   })
 }
 
-fn cut_short(line: Int) -> CommandResult {
+pub fn cut_short(line: Int) -> CommandResult {
   failed(2, "line {line}: it has no line ending, so the survey may be cut short")
 }
 
@@ -253,23 +253,6 @@ test "wherever a line is cut, no frame is made or replaced" with scenarios {
   })
 }
 
-test "the first gateway that the survey doesn't list is named, whatever the limit" with scenarios {
-  with_tool(() => {
-    expect run_command("write town -l {each(12, 99)} -o earlier --gateway 1 --gateway 9 -g 5")
-      == failed(2, "gateway 9 isn't in the survey")
-    expect scenarios.read_file("earlier") == "a frame"
-  })
-}
-
-test "a mistake in the survey comes before an unknown gateway" with scenarios {
-  with_tool(() => {
-    write_file("half", "node 1 Gurb\nlink 1")
-    write_file("empty", "")
-    expect run_command("write half -l 99 -o map -g 9") == cut_short(2)
-    expect run_command("write empty -l 99 -o map -g 9") == failed(2, "the survey lists no nodes")
-  })
-}
-
 test "a gateway that isn't a node number is a command-line mistake" with scenarios {
   with_tool(() => {
     value = each("Mas", "65536", "65537", "-1", "+1", "-0", "1.0", "0x1", "1,2", "")
@@ -279,394 +262,12 @@ test "a gateway that isn't a node number is a command-line mistake" with scenari
   })
 }
 
-const valley = """
-  node 1 Vic
-  node 2 Tona
-  node 3 Escola
-  node 4 Mercat
-  node 5 Molí
-  node 6 Mas Roig
-  node 7 Mas Nou
-  node 8 Mas Vell
-  link 1 2 90
-  link 2 3 90
-  link 2 4 90
-  link 2 5 90
-  link 1 6 80
-  link 1 7 80
-  link 7 8 80
-  link 6 8 60
-  link 3 1 40
-
-  """
-
-const valley_report = """
-  Wrote 47 bytes: 7 skeleton links, 1 bypass and 0 spares.
-
-               links  separate parts  single points of failure
-  Survey           9               1                         4
-  This map         8               1                         8
-  Old writer       8               1                         6
-
-  Exposure: 16 in this map, 11 in the survey.
-  A limit of 52 is enough to match the survey.
-  Losing node 1 (Vic) cuts off 7 in this map, 7 in the survey.
-    2 (Tona), 3 (Escola), 4 (Mercat) and 4 more
-  Losing node 2 (Tona) cuts off 2 in this map, 2 in the survey.
-    4 (Mercat), 5 (Molí)
-  Losing link 1-7 cuts off 2 in this map, 0 in the survey.
-    7 (Mas Nou), 8 (Mas Vell)
-  Losing node 7 (Mas Nou) cuts off 1 in this map, 0 in the survey.
-    8 (Mas Vell)
-  Losing link 2-4 cuts off 1 in this map, 1 in the survey.
-    4 (Mercat)
-  Losing link 2-5 cuts off 1 in this map, 1 in the survey.
-    5 (Molí)
-  Losing link 1-6 cuts off 1 in this map, 0 in the survey.
-    6 (Mas Roig)
-  Losing link 7-8 cuts off 1 in this map, 0 in the survey.
-    8 (Mas Vell)
-
-  The frame is full, which leaves out 1 link:
-  6-8, Mas Roig to Mas Vell, quality 60
-    No room: it would bypass link 1-6, node 1 (Vic), link 1-7 and 2 more.
-
-  """
-
-const plain_valley_report = """
-  Wrote 47 bytes: 7 skeleton links, 1 bypass and 0 spares.
-
-               links  separate parts  single points of failure
-  Survey           9               1                         4
-  This map         8               1                         6
-  Old writer       8               1                         6
-
-  The frame is full, which leaves out 1 link:
-  3-1, Escola to Vic, quality 40
-    No room: it would bypass link 2-3, node 2 (Tona), link 1-2.
-
-  """
-
-test "a gateway gets the bypass that keeps more homes online" with scenarios {
-  with_tool(() => {
-    write_file("valley", valley)
-    expect run_command("write valley --limit 47 --out map --gateway 1")
-      == CommandResult { stdout: valley_report }
-    expect run_command("write valley --limit 12 --out map --gateway 1 --gateway 9")
-      == failed(2, "gateway 9 isn't in the survey")
-    expect run_command("write valley --limit 41 --out map --gateway 1")
-      == failed(1, "refused: a connected map takes 42 bytes (7 links), and the limit is 41")
-    expect run_command("read map").stdout.lines()
-      == valley.lines().filter(line => line.starts_with("link") and line != "link 6 8 60")
-    expect run_command("write valley --limit 47 --out map")
-      == CommandResult { stdout: plain_valley_report }
-  })
-}
-
-const matched_valley_report = """
-  Wrote 52 bytes: 7 skeleton links, 2 bypasses and 0 spares.
-
-               links  separate parts  single points of failure
-  Survey           9               1                         4
-  This map         9               1                         4
-  Old writer       9               1                         4
-
-  Exposure: 11 in this map, 11 in the survey.
-  A limit of 52 is enough to match the survey.
-  Losing node 1 (Vic) cuts off 7 in this map, 7 in the survey.
-    2 (Tona), 3 (Escola), 4 (Mercat) and 4 more
-  Losing node 2 (Tona) cuts off 2 in this map, 2 in the survey.
-    4 (Mercat), 5 (Molí)
-  Losing link 2-4 cuts off 1 in this map, 1 in the survey.
-    4 (Mercat)
-  Losing link 2-5 cuts off 1 in this map, 1 in the survey.
-    5 (Molí)
-
-  Nothing was left out.
-
-  """
-
-test "the suggested limit matches the survey" with scenarios {
-  with_tool(() => {
-    write_file("valley", valley)
-    expect run_command("write valley --limit 52 --out map -g 1")
-      == CommandResult { stdout: matched_valley_report }
-  })
-}
-
-const apart = """
-  node 9 Ermita
-  node 4 Seva
-  node 3 Tona
-  node 2 Vic
-  node 1 Gurb
-  node 7 Mas Nou
-  node 8 Mas Vell
-  link 3 4 70
-  link 1 2 90
-  link 2 3 80
-  link 8 7 50
-
-  """
-
-const apart_report = """
-  Wrote 27 bytes: 4 skeleton links, 0 bypasses and 0 spares.
-
-               links  separate parts  single points of failure
-  Survey           4               3                         6
-  This map         4               3                         6
-  Old writer       4               3                         6
-
-  Exposure: 2 in this map, 2 in the survey.
-  A limit of 27 is enough to match the survey.
-  No route to a gateway: 7 (Mas Nou), 8 (Mas Vell), 9 (Ermita).
-  Losing node 3 (Tona) cuts off 1 in this map, 1 in the survey.
-    4 (Seva)
-  Losing link 3-4 cuts off 1 in this map, 1 in the survey.
-    4 (Seva)
-
-  Nothing was left out.
-
-  """
-
-test "nodes that never had a route to a gateway are named once" with scenarios {
-  with_tool(() => {
-    write_file("apart", apart)
-    expect run_command("write apart --limit 100 --out map --gateway 3 --gateway 1 --gateway 3")
-      == CommandResult { stdout: apart_report }
-  })
-}
-
-const two_ends = """
-  node 1 Gurb
-  node 2 Vic
-  node 3 Tona
-  node 4 Seva
-  link 1 2 90
-  link 2 3 90
-  link 3 4 90
-  link 1 3 70
-  link 2 4 60
-  link 4 1 20
-
-  """
-
-const two_ends_report = """
-  Wrote 27 bytes: 3 skeleton links, 1 bypass and 0 spares.
-
-               links  separate parts  single points of failure
-  Survey           6               1                         0
-  This map         4               1                         0
-  Old writer       4               1                         2
-
-  Exposure: 0 in this map, 0 in the survey.
-  A limit of 22 is enough to match the survey.
-
-  The frame is full, which leaves out 2 links:
-  1-3, Gurb to Tona, quality 70
-    Spare: no single failure separates its ends in this map.
-  2-4, Vic to Seva, quality 60
-    Spare: no single failure separates its ends in this map.
-
-  """
-
-test "the suggested limit may be below the given one" with scenarios {
-  with_tool(() => {
-    write_file("line", two_ends)
-    expect run_command("write line --limit 27 --out map --gateway 1 --gateway 4")
-      == CommandResult { stdout: two_ends_report }
-  })
-}
-
-// This judges the saved frames alone, without the model's ranking.
-test "the suggested limit is the smallest whose frame has the survey's exposure" (seed: u64)
-    with scenarios {
-  links = model.any_survey(seed)
-  gateways = model.any_gateways(seed, links)
-  (poor_option, line) = each(("", 8), (" -p {model.any_poor_below(seed, links)}", 9))
-  options = gateways.map(node => "-g {node}").join(" ") + poor_option
-  with_tool(() => {
-    write_file("drawn", model.text_of(links))
-    var suggestions = Set<Text>(), matching_limits = List<Int>()
-    for limit in 7..=7 + 5 * links.size by 5 {
-      written = run_command("write drawn -l {limit} -o map {options}")
-      if written.exit_code == 1 { continue }
-      map = Legacy.decode(read_file_bytes("map") else panic("it was written"))
-      suggestions.add(written.stdout.lines()[line])
-      if model.exposure(map, gateways) == model.exposure(links, gateways) {
-        matching_limits.push(limit)
-      }
-    }
-
-    expect suggestions.keys() == ["A limit of {matching_limits[0]} is enough to match the survey."]
-  })
-}
-
-const ridge = """
-  node 1 Vic
-  node 2 Gurb
-  node 3 Tona
-  node 4 Seva
-  node 5 Taradell
-  link 1 2 95
-  link 2 3 90
-  link 3 4 85
-  link 4 5 80
-  link 1 5 12
-  link 2 4 25
-  link 1 3 60
-
-  """
-
-const good_ridge_report = """
-  Wrote 32 bytes: 4 skeleton links, 1 bypass and 0 spares.
-  Below quality 30: 0 in this map, 2 in the survey.
-
-               links  separate parts  single points of failure
-  Survey           7               1                         0
-  This map         5               1                         4
-  Old writer       5               1                         0
-
-  The frame is full, which leaves out 2 links:
-  1-5, Vic to Taradell, quality 12
-    No room: it would bypass node 3 (Tona), link 3-4, node 4 (Seva) and 1 more.
-  2-4, Gurb to Seva, quality 25
-    No room: it would bypass node 3 (Tona), link 3-4.
-
-  """
-
-test "the one bypass that fits is a good one, though poor ones would do more" with scenarios {
-  with_tool(() => {
-    write_file("ridge", ridge)
-    expect run_command("write ridge --limit 32 --out map --poor-below 30")
-      == CommandResult { stdout: good_ridge_report }
-    expect run_command("read map").stdout
-      == "link 1 2 95\nlink 2 3 90\nlink 3 4 85\nlink 4 5 80\nlink 1 3 60\n"
-  })
-}
-
 test "a --poor-below that isn't a quality is a command-line mistake" with scenarios {
   with_tool(() => {
     value = each("0", "101", "286", "-1", "+30", "30.0", "30%", "0x1e", "poor", "")
     written = run_command("write town -l 42 -o earlier {each("-p ", "--poor-below=")}{value}")
     expect written.exit_code == 2 and written.stdout == "" and written.stderr.contains("poor-below")
     expect scenarios.read_file("earlier") == "a frame"
-  })
-}
-
-const all_good_ridge_report = """
-  Wrote 32 bytes: 4 skeleton links, 1 bypass and 0 spares.
-  Below quality 12: 0 in this map, 0 in the survey.
-
-               links  separate parts  single points of failure
-  Survey           7               1                         0
-  This map         5               1                         0
-  Old writer       5               1                         0
-
-  The frame is full, which leaves out 2 links:
-  2-4, Gurb to Seva, quality 25
-    Spare: no single failure separates its ends in this map.
-  1-3, Vic to Tona, quality 60
-    Spare: no single failure separates its ends in this map.
-
-  """
-
-test "a link of just the named quality is good, and counts of 0 are reported" with scenarios {
-  with_tool(() => {
-    write_file("ridge", ridge)
-    expect run_command("write ridge --limit 32 --out map -p 12")
-      == CommandResult { stdout: all_good_ridge_report }
-    expect run_command("write ridge --limit 32 --out map -p 1").stdout
-      == all_good_ridge_report.replace("Below quality 12", "Below quality 1")
-  })
-}
-
-const roomier_ridge_report = """
-  Wrote 37 bytes: 4 skeleton links, 2 bypasses and 0 spares.
-  Below quality 30: 1 in this map, 2 in the survey.
-
-               links  separate parts  single points of failure
-  Survey           7               1                         0
-  This map         6               1                         0
-  Old writer       6               1                         0
-
-  The frame is full, which leaves out 1 link:
-  2-4, Gurb to Seva, quality 25
-    Spare: no single failure separates its ends in this map.
-
-  """
-
-test "the room that's left goes to the poor link that does most" with scenarios {
-  with_tool(() => {
-    write_file("ridge", ridge)
-    expect run_command("write ridge --limit 37 --out map --poor-below 30")
-      == CommandResult { stdout: roomier_ridge_report }
-  })
-}
-
-const farm = """
-  node 1 Vic
-  node 2 Manlleu
-  node 3 Roda
-  node 4 Mas Nou
-  link 1 3 90
-  link 3 2 85
-  link 3 4 80
-  link 4 1 12
-  link 4 2 20
-  link 1 2 55
-
-  """
-
-const farm_report = """
-  Wrote 27 bytes: 3 skeleton links, 1 bypass and 0 spares.
-  Below quality 30: 0 in this map, 2 in the survey.
-
-               links  separate parts  single points of failure
-  Survey           6               1                         0
-  This map         4               1                         2
-  Old writer       4               1                         2
-
-  Exposure: 2 in this map, 0 in the survey.
-  A limit of 32 is enough to match the survey.
-  Losing node 3 (Roda) cuts off 1 in this map, 0 in the survey.
-    4 (Mas Nou)
-  Losing link 3-4 cuts off 1 in this map, 0 in the survey.
-    4 (Mas Nou)
-
-  The frame is full, which leaves out 2 links:
-  4-1, Mas Nou to Vic, quality 12
-    No room: it would bypass link 3-4, node 3 (Roda).
-  4-2, Mas Nou to Manlleu, quality 20
-    No room: it would bypass link 3-4, node 3 (Roda).
-
-  """
-
-const matched_farm_report = """
-  Wrote 32 bytes: 3 skeleton links, 2 bypasses and 0 spares.
-  Below quality 30: 1 in this map, 2 in the survey.
-
-               links  separate parts  single points of failure
-  Survey           6               1                         0
-  This map         5               1                         0
-  Old writer       5               1                         0
-
-  Exposure: 0 in this map, 0 in the survey.
-  A limit of 32 is enough to match the survey.
-
-  The frame is full, which leaves out 1 link:
-  4-1, Mas Nou to Vic, quality 12
-    Spare: no single failure separates its ends in this map.
-
-  """
-
-test "the suggested limit has room for the good bypass that a poor one waits for" with scenarios {
-  with_tool(() => {
-    write_file("farm", farm)
-    expect run_command("write farm --limit 27 --out map --poor-below 30 -g 1 -g 2")
-      == CommandResult { stdout: farm_report }
-    expect run_command("write farm --limit 32 --out map -p 30 -g 1 -g 2")
-      == CommandResult { stdout: matched_farm_report }
   })
 }
 
