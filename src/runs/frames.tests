@@ -101,3 +101,56 @@ test "a frame is written, and the old decoder reads it" with scenarios {
       == CommandResult { stdout: "link 1 2 90\nlink 3 1 80\nlink 3 4 60\n" }
   })
 }
+
+const square = """
+  # Measured on Monday
+  node 0 Vic
+  node 7 Bloc #1
+  node 8 Tona
+  node 65535 Seva
+  link 0 7 50
+  link 7 8 50
+  link 0 8 50
+  link 8 65535 50
+  link 7 65535 50
+  link 65535 0 50
+
+  """
+
+const square_report = """
+  Wrote 32 bytes: 3 skeleton links, 1 bypass and 1 spare.
+
+               links  separate parts  single points of failure
+  Survey           6               1                         0
+  This map         5               1                         0
+  Old writer       5               1                         0
+
+  The frame is full, which leaves out 1 link:
+  7-65535, Bloc to Seva, quality 50
+    Spare: no single failure separates its ends in this map.
+
+  """
+
+const whole_square_report = """
+  Wrote 37 bytes: 3 skeleton links, 1 bypass and 2 spares.
+
+               links  separate parts  single points of failure
+  Survey           6               1                         0
+  This map         6               1                         0
+  Old writer       6               1                         0
+
+  Nothing was left out.
+
+  """
+
+test "room that no bypass needs goes to spares, and a tie to the earlier link" with scenarios {
+  with_tool(() => {
+    write_file("square", square)
+    expect run_command("write square --limit 36 --out map")
+      == CommandResult { stdout: square_report }
+    expect run_command("read map").stdout
+      == "link 0 7 50\nlink 7 8 50\nlink 0 8 50\nlink 8 65535 50\nlink 65535 0 50\n"
+    expect run_command("write square --limit 100000 --out map")
+      == CommandResult { stdout: whole_square_report }
+  })
+}

@@ -160,3 +160,48 @@ test "the suggested limit has room for the good bypass that a poor one waits for
       == CommandResult { stdout: matched_farm_report }
   })
 }
+
+const outpost = """
+  node 1 Vic
+  node 2 Gurb
+  node 3 Tona
+  node 4 Seva
+  node 5 Mas Nou
+  link 1 2 95
+  link 2 3 90
+  link 3 4 85
+  link 1 4 60
+  link 1 3 55
+  link 4 5 20
+  link 5 1 10
+
+  """
+
+const outpost_report = """
+  Wrote 37 bytes: 4 skeleton links, 2 bypasses and 0 spares.
+  Below quality 30: 2 in this map, 2 in the survey.
+
+               links  separate parts  single points of failure
+  Survey           7               1                         0
+  This map         6               1                         0
+  Old writer       6               1                         2
+
+  Exposure: 4 in this map, 4 in the survey.
+  A limit of 37 is enough to match the survey.
+  Losing node 1 (Vic) cuts off 4 in this map, 4 in the survey.
+    2 (Gurb), 3 (Tona), 4 (Seva) and 1 more
+
+  The frame is full, which leaves out 1 link:
+  1-3, Vic to Tona, quality 55
+    Spare: no single failure separates its ends in this map.
+
+  """
+
+test "a node that only poor links reach gets one in the skeleton, and one as a bypass"
+    with scenarios {
+  with_tool(() => {
+    write_file("outpost", outpost)
+    expect run_command("write outpost --limit 37 --out map -p 30 -g 1")
+      == CommandResult { stdout: outpost_report }
+  })
+}

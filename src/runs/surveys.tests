@@ -24,6 +24,18 @@ test "a survey without a node makes no file, whatever the limit" with scenarios 
   })
 }
 
+test "a pair that's linked twice, or a link above its node, makes no file" with scenarios {
+  with_tool(() => {
+    write_file("twice", "node 1 Gurb\nnode 2 Vic\nlink 1 2 90\nlink 2 1 85\n")
+    write_file("early", "node 1 Gurb\nlink 1 2 90\nnode 2 Vic\n")
+    expect run_command("write twice --limit 99 --out map")
+      == failed(2, "line 4: those two nodes already have a link")
+    expect run_command("write early --limit 99 --out map")
+      == failed(2, "line 2: the link names a node that isn't listed above it")
+    expect read_file_bytes("map") is none
+  })
+}
+
 test "half a link, or half of a CR LF, is reported as a cut" with scenarios {
   with_tool(() => {
     write_file("half", "node 1 Gurb\nnode 2 Vic\nlink 1 2")
