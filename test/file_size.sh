@@ -2,9 +2,10 @@
 # Runs the built program, $PROGRAM, under a limit on file size. A run either works, or fails with
 # one true line and exit code 3, and leaves the earlier frame.
 set -Eeu -o pipefail
+. "$(dirname "$0")/helpers.sh"
 trap 'echo "line $LINENO failed: under ulimit -f ${kib-}, it exited with ${code-}: ${message-}"' ERR
 
-printf 'node 1 Gurb\nnode 2 Vic\nnode 3 Tona\nlink 1 2 90\nlink 2 3 80\nlink 3 1 70\n' > survey
+triangle > survey
 echo 'a frame' > earlier.frame
 
 # Both streams go through pipes, which the limit doesn't apply to.
@@ -58,9 +59,5 @@ limited read missing
 test "$code" = 2
 
 # The largest frame needs no more, even from a survey whose links take over a megabyte.
-awk 'BEGIN {
-  for (n = 0; n < 10000; n++) print "node", n, "Roof"
-  for (n = 0; n < 10000; n++)
-    for (step = 1; step <= 25 && n + step < 10000; step++) print "link", n, n + step, 100 - step
-}' > survey
+street 10000 25 > survey
 try_both_commands 515 516

@@ -1,19 +1,12 @@
 #!/bin/sh
 # Fills the largest frame that the format allows, using the built program, $PROGRAM.
 set -eu
+. "$(dirname "$0")/helpers.sh"
 
-# Prints a survey of nodes in a row, in which each has links to the next few.
-street() {
-  awk -v nodes="$1" -v reach="$2" 'BEGIN {
-    for (n = 0; n < nodes; n++) print "node", n, "Roof"
-    for (n = 0; n < nodes; n++)
-      for (step = 1; step <= reach && n + step < nodes; step++)
-        print "link", n, n + step, 100 - 4 * step - n % 4
-  }'
-}
+quality='100 - 4 * step - n % 4'
 
 # 10,000 nodes and 199,790 links.
-street 10000 20 > survey
+street 10000 20 "$quality" > survey
 "$PROGRAM" write survey --limit 65535 --out frame > report
 test "$(wc -c < frame)" -eq 65532
 grep -Eq '^This map +13105 +1 +0$' report
@@ -27,12 +20,12 @@ test "$(grep -cFxf map survey)" -eq 13105
 grep -qx 'Below quality 89: 0 in this map, 179793 in the survey.' report
 
 # The largest skeleton that fits, and one link more.
-street 13106 1 > survey
+street 13106 1 "$quality" > survey
 "$PROGRAM" write survey --limit 65535 --out frame > report
 "$PROGRAM" read frame > map
 grep '^link' survey | cmp - map
 
-street 13107 1 > survey
+street 13107 1 "$quality" > survey
 code=0
 "$PROGRAM" write survey --limit 65535 --out refused 2> message || code=$?
 test "$code" = 1

@@ -2,14 +2,11 @@
 # Loses the report in each way that a real standard output can. The exit code has to say whether the
 # map was replaced.
 set -Eeu -o pipefail
+. "$(dirname "$0")/helpers.sh"
 trap 'echo "line $LINENO failed, after ${run-} exited with ${code-}:"; cat message' ERR
 
 # A street whose report is far longer than a pipe holds.
-awk 'BEGIN {
-  for (n = 0; n < 2000; n++) print "node", n, "Roof"
-  for (n = 0; n < 2000; n++)
-    for (step = 1; step <= 10 && n + step < 2000; step++) print "link", n, n + step, 100 - step
-}' > survey
+street 2000 10 > survey
 write() { "$PROGRAM" write survey --limit 11000 --out "$1"; }
 write new.frame > /dev/null
 echo 'a frame' > earlier.frame

@@ -2,8 +2,9 @@
 # Pairs each way to name the frame's file with each place that standard output can go, which a
 # simulated machine can't do. A run delivers both the frame and the report whole, or else nothing.
 set -eu -o pipefail
+. "$(dirname "$0")/helpers.sh"
 
-printf 'node 1 Gurb\nnode 2 Vic\nnode 3 Tona\nlink 1 2 90\nlink 2 3 80\nlink 3 1 70\n' > survey
+triangle > survey
 write() { "$PROGRAM" write survey --limit 17 --out "$1" 2> message; }
 write whole.frame > whole.report
 
@@ -35,6 +36,8 @@ expect_refusal() {
   "$route" "$out" || code=$?
   expect "it exited with $code" test "$code" = 2
   expect "something was written" test ! -s printed -a ! -s hard_link
+  expect "the message is wrong" \
+    grep -qx 'meshmap: --out is standard output, where the report goes' message
 }
 
 for route in redirected appended piped; do

@@ -13,13 +13,6 @@ test "$code" = 1
 test ! -e refused
 grep -q 'takes 17 bytes' message
 
-# The report goes to standard output, so a frame that's sent there would run on into it.
-code=0
-"$PROGRAM" write survey --limit 17 --out /dev/stdout > mixed 2> message || code=$?
-test "$(wc -c < mixed)" -eq 0
-test "$code" = 2
-grep -qx 'meshmap: --out is standard output, where the report goes' message
-
 # A pipe whose writer failed looks like any other that has ended.
 cp frame good
 code=0

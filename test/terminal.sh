@@ -2,6 +2,7 @@
 # Does what outputs.sh does at a real terminal, which util-linux's `script` makes. Whatever the
 # terminal is called, the frame never goes there along with the report.
 set -eu -o pipefail
+. "$(dirname "$0")/helpers.sh"
 
 # Runs a line of shell, and leaves all that the terminal showed in the file `screen`.
 at_terminal() { SHELL=/bin/bash script -qec "stty -opost; $1" /dev/null < /dev/null > screen; }
@@ -11,7 +12,7 @@ if ! at_terminal 'test -t 1 && : > /dev/tty'; then
   exit 0
 fi
 
-printf 'node 1 Gurb\nnode 2 Vic\nnode 3 Tona\nlink 1 2 90\nlink 2 3 80\nlink 3 1 70\n' > survey
+triangle > survey
 write='"$PROGRAM" write survey --limit 17 --out'
 eval "$write whole.frame" > whole.report
 echo 'meshmap: --out is standard output, where the report goes' > refusal
