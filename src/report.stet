@@ -44,9 +44,9 @@ pub fn describe(survey: Survey, plan: Plan, old_map: [Link], settings: Settings)
   if settings.poor_below is some(quality) { text.add(poor_counts(plan.map, survey.links, quality)) }
 
   text.add("\n" + row("", "links", "separate parts", "single points of failure"))
-  text.add(measure("Survey", survey.links, survey.node_count()))
-  text.add(measure("This map", plan.map, survey.node_count()))
-  text.add(measure("Old writer", old_map, survey.node_count()))
+  text.add(measure("Survey", survey.links, plan.skeleton, survey.node_count()))
+  text.add(measure("This map", plan.map, skeleton.find(plan.map), survey.node_count()))
+  text.add(measure("Old writer", old_map, skeleton.find(old_map), survey.node_count()))
   if not settings.gateways.is_empty() { text.add("\n" + risks(survey, plan, settings.gateways)) }
   text + "\n" + omissions(survey, plan)
 }
@@ -74,11 +74,11 @@ fn row(title: Str, links: Str, parts: Str, weak: Str) -> Text {
   "{title.pad_end(10)}{links.pad_start(8)}{parts.pad_start(16)}{weak.pad_start(26)}\n"
 }
 
-fn measure(title: Str, map: [Link], node_count: Size) -> Text {
+fn measure(title: Str, map: [Link], its_skeleton: [Link], node_count: Size) -> Text {
   proved require network.repeats_no_pair(map)
 
   // Each node starts as a part of its own, and each link of a skeleton joins two parts.
-  parts = node_count - skeleton.find(map).size
+  parts = node_count - its_skeleton.size
   row(title, "{map.size}", "{parts}", "{WeakPoints.of(map).count()}")
 }
 

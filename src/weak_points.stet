@@ -88,6 +88,7 @@ pub fn WeakPoints.of(map: [Link]) -> WeakPoints {
   claim result.map == map
 
   var links_at = Map<u16, List<Link>>()
+  links_at.reserve(min(map.size, network.possible_nodes))
   for link in map {
     invariant are_links_at(links_at, map)
 
@@ -96,6 +97,8 @@ pub fn WeakPoints.of(map: [Link]) -> WeakPoints {
   }
 
   var found = WeakPoints {}, next = 0
+  found.places.reserve(links_at.size)
+  found.place_of.reserve(links_at.size)
   for start, _ in links_at {
     invariant found.has_only_uplinks_from(map)
 
