@@ -46,16 +46,12 @@ The report:
   the points that a link would bypass, it names the first along the route.
 
 Input and mistakes:
-- A link works in both directions. A survey that lists a pair of nodes twice is refused, since a
-  link that was measured from both ends would pass for its own backup.
-- A node has to be listed above its links, so that a mistyped number is refused.
 - A survey has to be UTF-8, with no control characters but tabs and line endings, and no marks that
   change the direction of text.
 - `#` starts a comment even inside a name, so `Bloc #1` is named `Bloc`.
 - `--gateway` and `--poor-below` take only digits, like a survey's numbers, so `+30` is a mistake.
-- The report goes to standard output after the frame is saved, so `--out` can't be standard output,
-  under any name for the same file. Whenever standard output is a terminal, `/dev/tty` and links to
-  it are refused too. Nor can `--out` be the survey itself. `/dev/null` is always allowed.
+- The survey and standard output are refused as `--out` under any name for the same file. Whenever
+  standard output is a terminal, `/dev/tty` and links to it are refused too.
 - Only the first trouble is reported, in this order: a mistake in the command line, a file that
   can't be read, a mistake in the survey, the first gateway on the command line that the survey
   doesn't list, a wrong `--out`, a `--limit` that's too small, and a `ulimit -f` that's too low. A

@@ -1,54 +1,61 @@
 # Mesh Map Beacon Writer
-The rooftop nodes of a community network share a map that has to fit in one small frame. The old C
-writer, in legacy/, drops whichever links come last, which can cut off whole villages. `meshmap`
-writes the same format, but chooses its links in this order:
+The rooftop nodes of a community network share a map of their radio links, which has to fit in one
+small frame. The old C writer, in legacy/, drops whichever links come last, and that can cut off
+whole villages. `meshmap` writes the same format, but it chooses the links that keep everyone
+connected and give them backup routes. It also says why it left out each of the others.
 
-1. **The skeleton:** the fewest links that connect all that the survey does, with the best quality.
-   If that doesn't fit, nothing is written.
-2. **Bypasses:** one at a time, the link that goes around the most single points of failure. Those
-   are the nodes and links whose loss alone would split the map. If you name gateways, the links
-   that protect the routes to them come first. If you say which links are poor, those come last.
-3. **Spares:** the best of the rest.
+## A first run
+Build the program with `stet build`, which needs a C compiler. That makes tmp/main, which needs the
+folder tmp/main.foreign beside it.
 
-A link that's been chosen is never taken back, even if later ones do its job. So another map of the
-same size often has fewer points of failure, and the old writer's may be one.
+A survey lists the nodes, and then the links between them, each with its quality. This one has a
+triangle of roofs and a farm, Mas. A frame of 22 bytes has room for three of its four links.
 
-## Running it
-Build it with `stet build`, which needs a C compiler. The program is tmp/main, and needs the folder
-tmp/main.foreign beside it.
+    $ cat examples/town.survey
+    node 1 Campanar
+    node 2 Escola
+    node 3 Molí
+    node 4 Mas
+    link 1 2 90
+    link 2 3 40
+    link 3 1 80
+    link 3 4 60
 
-    $ tmp/main write examples/osona.survey --limit 92 --out tmp/osona.frame
-    Wrote 92 bytes: 14 skeleton links, 3 bypasses and 0 spares.
+    $ tmp/main write examples/town.survey --limit 22 --out tmp/town.frame
+    Wrote 22 bytes: 3 skeleton links, 0 bypasses and 0 spares.
 
                  links  separate parts  single points of failure
-    Survey          23               1                         0
-    This map        17               1                         1
-    Old writer      17               4                         4
+    Survey           4               1                         2
+    This map         3               1                         5
+    Old writer       3               2                         0
 
-    The frame is full, which leaves out 6 links:
-    102-103, Vic hospital to Vic estació, quality 91
-      No room: it would bypass node 101 (Vic campanar).
-    102-104, Vic hospital to Vic universitat, quality 84
-      No room: it would bypass node 101 (Vic campanar).
-    201-203, Gurb dipòsit to Gurb ajuntament, quality 90
-      Spare: no single failure separates its ends in this map.
-    …
+    The frame is full, which leaves out 1 link:
+    2-3, Escola to Molí, quality 40
+      No room: it would bypass link 1-2, node 1 (Campanar), link 3-1.
 
-    $ tmp/main read tmp/osona.frame
-    link 101 102 98
-    link 101 103 96
-    …
+The old writer would have dropped the farm's only link, and left the map in two parts. A **single
+point of failure** is a node or a link whose loss alone would split the map.
 
-    $ tmp/main write examples/osona.survey --limit 76 --out tmp/osona.frame
-    meshmap: refused: a connected map takes 77 bytes (14 links), and the limit is 76
+`read` lists a frame's links, as the old decoder reads them. They're in the survey's order.
 
-Giving `--limit`, `--out` or `--poor-below` more than once is a mistake, in long or short form, and
-even with the same value. So a later argument can't undo one that a wrapper script has fixed.
+    $ tmp/main read tmp/town.frame
+    link 1 2 90
+    link 3 1 80
+    link 3 4 60
 
+If the limit is too small to keep the nodes connected, nothing is written.
+
+    $ tmp/main write examples/town.survey --limit 21 --out tmp/town.frame
+    meshmap: refused: a connected map takes 22 bytes (3 links), and the limit is 21
+
+## Surveys
 A survey has lines of `node NUMBER NAME` and `link NODE NODE QUALITY`, and `#` starts a comment. A
-node's number is from 0 to 65535, and a link's quality from 1 to 100. A frame takes 7 bytes, and 5
-more for each link, up to 65,535 in all, so a larger limit counts as that. legacy/beacon.h has its
-layout.
+node's number is from 0 to 65535. A link's quality is the percentage of probes that got through,
+from 1 to 100. examples/osona.survey is a larger survey, of five villages.
+
+A node has to be listed above its links, so that a mistyped number is refused. A link works in both
+directions, and a pair of nodes can't be listed twice, since the link would pass for its own backup.
+A survey may be in several separate parts, and each of them stays connected within itself.
 
 Two rules keep the last good map when an export or a copy fails. A survey that breaks either is
 refused whatever the limit, and the `--out` file is neither made nor changed.
@@ -60,6 +67,83 @@ refused whatever the limit, and the `--out` file is neither made nor changed.
 A survey that's cut exactly at the end of a line can't be told from a shorter one. If it lists a
 node, it's accepted, and its map replaces the earlier one. A survey that's still being written can
 look just like that, so **export it under another name, and then rename it** into place.
+
+## Options
+| Option of `write` | Meaning |
+|-|-|
+| `-l`, `--limit BYTES` | The frame may take this many bytes at most. It's required. |
+| `-o`, `--out FRAME` | The frame is saved to this file. It's required. |
+| `-g`, `--gateway NODE` | This node has an internet line. Repeat the option for each one. |
+| `-p`, `--poor-below QUALITY` | Links below this quality, from 1 to 100, go last. |
+
+A frame takes 7 bytes, and 5 more for each link, up to 65,535 in all, so a larger limit counts as
+that. legacy/beacon.h has its layout.
+
+`--out` can't be the survey itself, or standard output, where the report goes. `--out /dev/null` is
+always allowed, and shows the report without keeping the frame.
+
+Giving `--limit`, `--out` or `--poor-below` more than once is a mistake, in long or short form, and
+even with the same value. So a later argument can't undo one that a wrapper script has fixed.
+
+## How the links are chosen
+The room in the frame goes to three kinds of link, in this order.
+
+1. **The skeleton** is the fewest links that connect all that the survey does, with the best
+   quality. It has a poor link only where good ones can't connect the map.
+2. **Bypasses** are links that go around a single point of failure. They're chosen one at a time,
+   in four stages:
+   1. Good links that lower the exposure, beginning with the one that lowers it most.
+   2. The other good bypasses, beginning with the one that goes around the most points of failure.
+   3. Poor links that lower the exposure, as in stage 1.
+   4. The other poor bypasses, as in stage 2.
+3. **Spares** are the best of the rest. A spare never gets room while a bypass is left out, however
+   poor that bypass is.
+
+The next two sections explain exposure and poor links. Without gateways there's no exposure to
+lower, and without `--poor-below` every link is good, so a plain run has only stage 2.
+
+A link that's been chosen is never taken back, even if later ones do its job. So another map of the
+same size often has fewer points of failure, and the old writer's may be one.
+
+### Gateways
+A gateway is a node with an internet line. Name each one with `--gateway NODE` or `-g NODE`, in any
+order. One that the survey doesn't list is a mistake, and nothing is written.
+
+A single failure, of a node or a link, **cuts off** each working node that had a route to a gateway
+and now has none to a working one. The **exposure** is the number of nodes cut off, summed over
+every single failure. The report gives it, and says who's still at risk:
+
+    $ tmp/main write examples/osona.survey --limit 82 --out tmp/osona.frame -g 101 -g 301
+    Wrote 82 bytes: 14 skeleton links, 1 bypass and 0 spares.
+    …
+
+    Exposure: 22 in this map, 0 in the survey.
+    A limit of 97 is enough to match the survey.
+    Losing node 101 (Vic campanar) cuts off 5 in this map, 0 in the survey.
+      103 (Vic estació), 104 (Vic universitat), 201 (Gurb dipòsit) and 2 more
+    Losing link 101-201 cuts off 3 in this map, 0 in the survey.
+      201 (Gurb dipòsit), 202 (Gurb escola), 203 (Gurb ajuntament)
+    …
+
+The suggested limit is the smallest at which `write` makes a map with the survey's exposure. If that
+would be over 65535, the line is `No limit is enough to match the survey.` Nodes that have no route
+even with nothing failed follow on a line of their own, `No route to a gateway: …`.
+
+### Poor links
+A backup that loses most of its probes is little use. With `--poor-below QUALITY` or `-p QUALITY`,
+from 1 to 100, a link is **poor** if its quality is below that number, and otherwise **good**. The
+report's second line counts the poor ones:
+
+    $ tmp/main write examples/osona.survey --limit 92 --out tmp/osona.frame --poor-below 40
+    Wrote 92 bytes: 14 skeleton links, 3 bypasses and 0 spares.
+    Below quality 40: 0 in this map, 1 in the survey.
+    …
+
+Since poor bypasses wait, a map of the same size may have more points of failure. The one above has
+7, and without the option it has 1. Poor links still count in the table and in both exposures.
+
+The suggested limit is for a rerun with the same gateways and the same `--poor-below`. If only a
+poor link can match the survey's exposure, that limit has room for every good bypass too.
 
 ## Exit codes
 | Code | Meaning |
@@ -82,78 +166,52 @@ before they call the old code:
     $ (ulimit -f 500; tmp/main read tmp/osona.frame)
     meshmap: the limit on file size (ulimit -f) is 512000 bytes, and the old decoder's sandbox needs 528384
 
-## Gateways
-A gateway is a node with an internet line. Name each one with `--gateway NODE` or `-g NODE`, in any
-order. One that the survey doesn't list is a mistake, and nothing is written.
-
-A single failure, of a node or a link, **cuts off** each working node that had a route to a gateway
-and now has none to a working one. The **exposure** is the number of nodes cut off, summed over
-every single failure. Each bypass is then the one that lowers the map's exposure most, and the
-report says who's still at risk:
-
-    $ tmp/main write examples/osona.survey --limit 82 --out tmp/osona.frame -g 101 -g 301
-    Wrote 82 bytes: 14 skeleton links, 1 bypass and 0 spares.
-    …
-
-    Exposure: 22 in this map, 0 in the survey.
-    A limit of 97 is enough to match the survey.
-    Losing node 101 (Vic campanar) cuts off 5 in this map, 0 in the survey.
-      103 (Vic estació), 104 (Vic universitat), 201 (Gurb dipòsit) and 2 more
-    Losing link 101-201 cuts off 3 in this map, 0 in the survey.
-      201 (Gurb dipòsit), 202 (Gurb escola), 203 (Gurb ajuntament)
-    …
-
-The suggested limit is the smallest at which `write` makes a map with the survey's exposure. If that
-would be over 65535, the line is `No limit is enough to match the survey.` Nodes that have no route
-even with nothing failed follow on a line of their own, `No route to a gateway: …`.
-
-Made-up villages with 4,000 nodes and 12,000 links took about 0.3 seconds, from the smallest limit
-to the largest. The slowest survey of that size that was tried, one long chain, took 1.2 seconds.
-
-## Poor links
-A backup that loses most of its probes is little use. With `--poor-below QUALITY` or `-p QUALITY`,
-from 1 to 100, a link is **poor** if its quality is below that number, and otherwise **good**. The
-report's second line counts the poor ones:
-
-    $ tmp/main write examples/osona.survey --limit 92 --out tmp/osona.frame --poor-below 40
-    Wrote 92 bytes: 14 skeleton links, 3 bypasses and 0 spares.
-    Below quality 40: 0 in this map, 1 in the survey.
-    …
-
-The room then goes to these in turn, each by the same rules and ties as before:
-
-1. The skeleton, which has a poor link only where good ones can't connect the map.
-2. Good bypasses. With gateways, one that lowers no exposure comes before a poor one that would.
-3. Poor bypasses. A spare never gets room while a bypass is left out, however poor that is.
-4. Good spares, and then poor ones.
-
-So a map of the same size may have more points of failure. The one above has 7, and without the
-option it has 1. Poor links still count in the table and in both exposures. The suggested limit is
-for a rerun with the same gateways and the same `--poor-below`. The option adds little or no time.
-
 ## Known limits
 - **A save that the disk fails to confirm exits with 3,** though the map may have been replaced. If
   the folder can't be synced at the last step of a save, the file holds either frame, whole.
 - **`--out "$(tty)" > /dev/tty` isn't refused.** The frame runs into the report at the terminal, and
   the exit code is 0.
 
-## How sure it is
-**Proved,** with or without gateways and `--poor-below`.
+## How long it takes
+These times were measured on made-up surveys. `--poor-below` adds little or no time.
 
-The survey and the frame:
-- The survey's links are read as they stand on its `link` lines, and none is skipped. A survey that
-  links the same pair of nodes twice is never accepted.
-- Each link in the frame is one of those, unchanged, and in the survey's order.
+| Survey | Time |
+|-|-|
+| Villages with 4,000 nodes and 12,000 links, with gateways | about 0.3 seconds |
+| The slowest of that size that was tried, one long chain | 1.2 seconds |
+| 10,000 nodes and 200,000 links, without gateways | usually under a second |
+| A star of 13,106 nodes and 200,000 links, with a gateway | about 24 seconds |
+| 200,000 links between the far ends of a chain of 13,106 nodes | up to about a minute |
+| 2 million links, with gateways | two minutes |
+
+Time grows with the length of the map's routes. Gateways add more, since every link is weighed again
+for each bypass.
+
+## How sure it is
+Each rule below is proved for every input, checked as the program runs, or only tested. `stet prove`
+checks the proofs, and `stet test --scripts` runs the tests.
+
+### Proved
+These hold with or without gateways and `--poor-below`. The proofs start from the survey's text and
+the parsed command line. They rely on Stet's libraries, for such jobs as parsing options, reading
+and saving files, and union-find. They don't show that a run ends, or that it never panics.
+
+**The survey**
+- Its links are read as they stand on its `link` lines, and none is skipped.
+- No frame is saved from a survey that links the same pair of nodes twice, that has no `node` line,
+  or whose last byte isn't a line feed.
+
+**The frame**
+- Each of its links is one of the survey's, unchanged, and in the survey's order.
 - Nodes that are connected in the survey are connected in the frame.
 - It's never over `--limit`, and it's saved only to the `--out` file.
+- A limit is refused only if no map that fits would keep those nodes connected, and then nothing is
+  saved. A limit over 65,535 counts as 65,535.
 - `write` exits with 0 or 4 just when the save has succeeded, and with 4 just when printing the
   report then fails. This leaves out `--help`, which exits with 0, and a run that panics or is
   killed.
-- A limit is refused only if no map that fits would keep those nodes connected, and then nothing is
-  saved. A limit over 65,535 counts as 65,535.
-- No frame is saved from a survey that has no `node` line, or whose last byte isn't a line feed.
 
-The links that are chosen:
+**The choice of links**
 - If every link fits, all are chosen. No link is left out while there's room for one more.
 - The skeleton has the fewest links that can keep the survey connected.
 - Each bypass went around a single point of failure when it was chosen. Spares get room only if no
@@ -161,10 +219,7 @@ The links that are chosen:
 - No poor link is chosen as a bypass while a good link would still bypass a single point of failure.
   If the map has a poor link beyond its skeleton, no good link that's left out would bypass one.
 
-That the *best* links are chosen is only tested. So is the rule that the skeleton has a poor link
-only where it needs one.
-
-The report:
+**The report**
 - With `--poor-below`, the line after `Wrote …` has true counts for the saved map and the survey.
 - Each link that's left out of the frame gets one entry, and no other link does. The nodes and links
   that it would bypass are found correctly, and its reason says "Spare" just when there are none.
@@ -172,47 +227,37 @@ The report:
   failure does. Its counts for the map and the survey are found correctly, and the nodes that are
   picked to be named really are cut off.
 
-That those entries are worded correctly, and that they all reach the report, is only tested. So are
-the report's other numbers: those in the `Wrote …` line, the table and the `Exposure: …` line.
-
-The proofs start from the survey's text and the parsed command line. They rely on Stet's libraries,
-for such jobs as parsing options, reading and saving files, and union-find. They don't show that a
-run ends, or that it never panics.
-
-**Checked on every run,** and it's proved that no save skips this:
+### Checked on every run
+It's proved that no save skips these checks. If one fails, the program panics and writes nothing.
 - The old decoder, run in a sandbox, reads the frame back as the links that were chosen.
 - If every link fits, the bytes are the old writer's.
 - With gateways, the map for the suggested limit has the survey's exposure, and the map with one
   bypass fewer, if it has any, doesn't. Given that check, it's proved that a rerun with the same
   gateways and `--poor-below` matches the survey at that limit or any larger one, and at no smaller
-  one. How the limit is printed is only tested.
+  one.
 
-If a check fails, the program panics and writes nothing. After the save, the report also checks
-that the old writer's map is the survey's first links, and panics if it isn't.
+After the save, the program also checks that the old writer's map is the survey's first links, and
+panics if it isn't.
 
-**Only tested:**
-- Against a slow model, on networks of up to 18 nodes: that the skeleton has the best quality, that
-  each bypass and spare is the best one left, the count of single points of failure, and each
-  omission's text, with the points that it names and their order. With gateways, also the two
-  exposure totals, the nodes that have no route, the entries' order, and which nodes they name. With
-  `--poor-below`, also that the skeleton stays the same, and that good spares come before poor ones.
-- That every valid survey is accepted, that its other mistakes are refused, and the nodes' names.
-- That a survey with no node or no last line feed exits with 2 and prints no report, and which
-  mistake is reported first.
-- The options' names and ranges, the messages, the frame's header and checksum, the rest of the
-  report, and the `read` command.
-- That a repeated option is refused, so that the limit in the proofs is the only one given.
-- That `--out` is refused if it's the survey or standard output, or `/dev/tty` at a terminal, and a
-  gateway if it isn't listed.
-- That a full, closed or broken standard output makes printing fail, and doesn't kill the program.
-- The C code. The decoder is compared with beacon.h's rules on drawn bytes, including frames with a
-  right size and checksum around any contents. test/sanitized.sh runs the decoder, the old writer
-  and their glue under AddressSanitizer and UBSan, and is skipped where those don't work.
-- That 516 KiB is enough for the sandbox, and that a lower `ulimit -f` gives its message and exit
-  code 3. The size was measured on x86-64 Linux.
-- That a crash or a failing disk leaves the earlier frame or the new one.
+### Only tested
+A slow model checks the choice of links and most of the report, on networks of up to 18 nodes.
 
-A survey of 10,000 nodes and 200,000 links usually takes under a second. Time grows with the length
-of the map's routes, so with as many links between the far ends of a single chain of 13,106 nodes,
-it takes about a minute. Gateways add about 24 seconds on a star of 200,000 links, since every link is weighed
-again for each bypass. With them, 2 million links took two minutes.
+- **The choice of links.** The skeleton has the best quality, has a poor link only where it needs
+  one, and stays the same with `--poor-below`. Each bypass and spare is the best one left, and good
+  spares come before poor ones.
+- **The report.** Its entries all reach it, in order, and are worded correctly. That includes which
+  points and nodes they name. The `Wrote …` line, the table, the `Exposure: …` line, the nodes that
+  have no route, and the printing of the suggested limit are right.
+- **Surveys.** Every valid one is accepted with its nodes' names, and the other mistakes are
+  refused. A refused survey exits with 2, prints no report, and names the first mistake.
+- **Options.** Their names and ranges are as above. A repeated one is refused, so the limit in the
+  proofs is the only one given. So is a gateway that isn't listed, and an `--out` that's the survey,
+  standard output, or `/dev/tty` at a terminal.
+- **Output.** The messages, the frame's header and checksum, and the `read` command are right. A
+  full, closed or broken standard output makes printing fail, and doesn't kill the program.
+- **Saving.** A crash or a failing disk leaves the earlier frame or the new one.
+- **The sandbox.** 516 KiB is enough for it, as measured on x86-64 Linux. A lower `ulimit -f` gives
+  its message and exit code 3.
+- **The C code.** The decoder is compared with beacon.h's rules on drawn bytes, including frames
+  with a right size and checksum around any contents. test/sanitized.sh runs the decoder, the old
+  writer and their glue under AddressSanitizer and UBSan, and is skipped where those don't work.

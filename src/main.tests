@@ -2,18 +2,8 @@
 import server/scenarios { CommandResult }
 import ./model { link }
 
-// A triangle, and a farm that the old writer would drop first.
-pub const town = """
-  node 1 Campanar
-  node 2 Escola
-  node 3 Molí
-  node 4 Mas
-  link 1 2 90
-  link 2 3 40
-  link 3 1 80
-  link 3 4 60
-
-  """
+// README.md's first example: a triangle, and a farm that the old writer would drop first.
+pub const town: Str = embed "../examples/town.survey"
 
 pub const town_links = [link(1, 2, 90), link(2, 3, 40), link(3, 1, 80), link(3, 4, 60)]
 
