@@ -31,7 +31,7 @@ Choosing links:
   several bypasses before it stops being a single point of failure.
 - Between bypasses that lower the exposure as much, or with no gateways, the one that goes around
   the most points of failure wins. Each counts the same, however many homes are behind it. Then the
-  better quality wins. At every stage, a tie in quality goes to the link that's earlier in the survey.
+  better quality wins. At every stage, a tie in quality goes to the survey's earlier link.
 - A poor link in the skeleton is part of the map like any other. It counts among the map's poor
   links, and the nodes behind it count when good bypasses are weighed.
 

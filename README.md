@@ -92,8 +92,8 @@ The room in the frame goes to three kinds of link, in this order.
    quality. It has a poor link only where good ones can't connect the map.
 2. **Bypasses** are links that go around a single point of failure. They're chosen one at a time,
    in four stages:
-   1. Good links that lower the exposure, beginning with the one that lowers it most.
-   2. The other good bypasses, beginning with the one that goes around the most points of failure.
+   1. Good links that lower the exposure, each time the one that lowers it most.
+   2. The other good bypasses, each time the one that goes around the most points of failure.
    3. Poor links that lower the exposure, as in stage 1.
    4. The other poor bypasses, as in stage 2.
 3. **Spares** are the best of the rest. A spare never gets room while a bypass is left out, however

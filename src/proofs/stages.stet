@@ -25,7 +25,7 @@ proof fn repeats_no_link(survey: [Link], skeleton: [Link], bypasses: [Link]) {
   claim network.repeats_no_pair(skeleton + bypasses)
 }
 
-// So the suggested limit doesn't depend on the one that was given.
+// The limit that the report suggests doesn't depend on the one that was given.
 pub proof fn matching_count_ignores_the_limit(
   survey: [Link],
   skeleton: [Link],
